@@ -1,0 +1,53 @@
+// A board's outline on the end of the log, in whole centimeters from the middle of the butt.
+import json { Json }
+
+pub const blade_width = 1
+pub const min_side = 2
+pub const max_side = 60
+
+// The saw reaches this far from the middle, both across and up and down.
+pub const saw_reach = 48
+
+pub type Side = Int where min_side <= it <= max_side, "A side is a whole number from 2 to 60 cm."
+pub type Position = Int where -saw_reach <= it <= saw_reach
+
+// As on the screen, x grows to the right and y grows downward.
+pub data Board { left: Position, top: Position, width: Side, height: Side }
+  where left + width <= saw_reach and top + height <= saw_reach
+
+pub Board is Json
+
+// Returns none if the saw can't cut a board of that size there.
+pub fn board_at(left: Int, top: Int, width: Int, height: Int) -> Board? {
+  (x, y) = (try Position.of(left), try Position.of(top))
+  (across, down) = (try Side.of(width), try Side.of(height))
+  if x + across > saw_reach or y + down > saw_reach { return none }
+  Board { left: x, top: y, width: across, height: down }
+}
+
+pub fn Board.right(self) -> Int { @left + @width }
+
+pub fn Board.bottom(self) -> Int { @top + @height }
+
+pub fn Board.thickness(self) -> Int { min(@width, @height) }
+
+pub fn Board.breadth(self) -> Int { max(@width, @height) }
+
+// Whether the blade can pass between the two.
+pub fn are_apart(a: Board, b: Board) -> Bool {
+  a.right() + blade_width <= b.left
+    or b.right() + blade_width <= a.left
+    or a.bottom() + blade_width <= b.top
+    or b.bottom() + blade_width <= a.top
+}
+
+// No point of one board is within a centimeter of any point of the other. The points are in
+// millimeters.
+pub proof fn blade_fits_between(a: Board, b: Board, in_a: (Int, Int), in_b: (Int, Int)) {
+  require are_apart(a, b)
+  require 10 * a.left <= in_a.0 <= 10 * (a.left + a.width)
+  require 10 * a.top <= in_a.1 <= 10 * (a.top + a.height)
+  require 10 * b.left <= in_b.0 <= 10 * (b.left + b.width)
+  require 10 * b.top <= in_b.1 <= 10 * (b.top + b.height)
+  claim max(in_a.0 - in_b.0, in_b.0 - in_a.0) >= 10 or max(in_a.1 - in_b.1, in_b.1 - in_a.1) >= 10
+}
