@@ -128,5 +128,5 @@ fn Grain.bark_color(self, outward: Point, depth: F64, place: Point3) -> Color? {
     return none
   }
 
-  @palette.bark * (0.55 + 0.55 * ramp(0.1, 0.9, depth) + 0.2 * flake + 0.15 * furrow)
+  @palette.bark * (0.7 + 0.7 * ramp(0.1, 0.9, depth) + 0.25 * flake + 0.2 * furrow)
 }

@@ -1,0 +1,91 @@
+// The log seen from its butt. The pen works in centimeters, from the middle of the butt.
+import browser
+import math { pi }
+import /site/src/rules/bark { Bark }
+import /site/src/wood/branches { Branch }
+import /site/src/wood/color { rgb }
+import /site/src/wood/grain { bark_thickness }
+import /site/src/wood/pictures { slice_reach }
+import /site/src/wood/point { Point, toward }
+import /site/src/wood/shape { log_length }
+import /site/src/wood/species { Species }
+import /site/src/wood/tree { core_outline, outline, turn_of }
+import ./pen { Pen, chalk, fill, fresh_pen, stroke, trace_circle, trace_line, trace_polygon }
+
+// The canvas shows this many centimeters each way.
+pub const end_span = 100.0
+
+const dial_radius = 48.2
+
+pub fn end_pen(canvas: HTMLCanvasElement) -> Pen? {
+  pen = try fresh_pen(canvas, end_span)
+  pen.translate(end_span / 2.0, end_span / 2.0)
+  pen
+}
+
+// A ring of ticks that rolls with the log, with a knob to take hold of.
+pub fn paint_dial(pen: Pen, roll: Int) {
+  for degrees in 0..360 by 5 {
+    outward = turn_of(degrees + roll)
+    length = if degrees % 30 == 0 { 0.9 } else { 0.35 }
+    trace_line(pen, [outward * (dial_radius - length), outward * (dial_radius + length)])
+    stroke(pen, "#8a7660", 0.16)
+  }
+
+  knob = turn_of(roll - 90) * dial_radius
+  trace_circle(pen, knob, 1.6)
+  fill(pen, "#f0a94b")
+  for side in [-1.0, 1.0] {
+    (ahead, outward) = (turn_of(roll) * side, turn_of(roll - 90))
+    base = knob + ahead * 0.35
+    trace_polygon(pen, [knob + ahead * 1.15, base + outward * 0.6, base - outward * 0.6])
+    fill(pen, "#2b1c0c")
+  }
+}
+
+// The part of the trunk that's farther off than `depth`, which shows wherever it bends outward.
+pub fn paint_trunk_behind(pen: Pen, bark: Bark, species: Species, depth: Int) {
+  for far in reverse depth..log_length by 8 {
+    light = 0.95 - 0.75 * F64(far - depth) / F64(log_length)
+    color = (rgb(species.bark) * light).css()
+    trace_polygon(pen, outline(bark, far))
+    fill(pen, color)
+    stroke(pen, color, 1.4 * bark_thickness)
+  }
+}
+
+pub fn paint_slice(pen: Pen, image: OffscreenCanvas, roll: Int) {
+  pen.save()
+  pen.rotate(F64(roll).to_radians())
+  pen.draw_image(image, -slice_reach, -slice_reach, 2.0 * slice_reach, 2.0 * slice_reach)
+  pen.restore()
+}
+
+// The shadow of every knot in the log, however far along it is.
+pub fn paint_knot_shadows(pen: Pen, branches: [Branch]) {
+  for branch in branches {
+    trace_cone(
+      pen,
+      branch.start.across(),
+      branch.radius(0.0),
+      branch.tip.across(),
+      branch.tip_radius,
+    )
+    fill(pen, if branch.is_dead { "rgb(10 5 0 / 0.42)" } else { "rgb(95 35 0 / 0.26)" })
+  }
+}
+
+pub fn trace_cone(pen: Pen, start: Point, start_radius: F64, tip: Point, tip_radius: F64) {
+  angle = (tip - start).angle()
+  pen.begin_path()
+  pen.arc(start.x, start.y, start_radius, angle + pi / 2.0, angle - pi / 2.0)
+  pen.arc(tip.x, tip.y, tip_radius, angle - pi / 2.0, angle + pi / 2.0)
+  pen.close_path()
+}
+
+// A board that stays inside this line runs the whole length of the log.
+pub fn paint_core(pen: Pen, bark: Bark) {
+  trace_polygon(pen, core_outline(bark))
+  stroke(pen, "rgb(30 15 0 / 0.45)", 0.6, dash: 1.4)
+  stroke(pen, chalk, 0.3, dash: 1.4)
+}

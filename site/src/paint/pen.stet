@@ -1,0 +1,69 @@
+// What all the drawings share.
+import browser
+import math { tau }
+import /site/src/wood/pictures { Picture }
+import /site/src/wood/point { Point }
+
+pub type Pen = CanvasRenderingContext2D
+
+pub const chalk = "#fff8e8"
+pub const ink = "#1c1510"
+
+// Wipes the canvas, and scales its pen so that the canvas is `span` units wide.
+pub fn fresh_pen(canvas: HTMLCanvasElement, span: F64) -> Pen? {
+  pen = try canvas.get_context("2d")
+  pen.reset()
+  scale = F64(canvas.width) / span
+  pen.scale(scale, scale)
+  pen.line_join = :round
+  pen.text_align = :center
+  pen.text_baseline = :middle
+  pen.image_smoothing_quality = :high
+  pen
+}
+
+// Makes a picture into something that a pen can draw.
+pub fn image_of(picture: Picture) -> OffscreenCanvas {
+  image = OffscreenCanvas(picture.width, picture.height)
+  pen = image.get_context("2d") else panic("a new canvas has a 2D context")
+  pen.put_image_data(ImageData(Uint8ClampedArray(picture.bytes), picture.width), 0, 0)
+  image
+}
+
+pub fn trace_line(pen: Pen, points: [Point]) {
+  pen.begin_path()
+  for point in points { pen.line_to(point.x, point.y) }
+}
+
+pub fn trace_polygon(pen: Pen, corners: [Point]) {
+  trace_line(pen, corners)
+  pen.close_path()
+}
+
+pub fn trace_circle(pen: Pen, middle: Point, radius: F64) {
+  pen.begin_path()
+  pen.arc(middle.x, middle.y, radius, 0, tau)
+}
+
+pub fn fill(pen: Pen, color: Str) {
+  pen.fill_style = color
+  pen.fill()
+}
+
+pub fn stroke(pen: Pen, color: Str, width: F64, dash: F64 = 0.0) {
+  pen.stroke_style = color
+  pen.line_width = width
+  pen.set_line_dash([dash, dash * 0.8])
+  pen.stroke()
+}
+
+// Browsers space tiny letters badly, so this writes large ones and scales them down.
+pub fn write(pen: Pen, text: Str, at: Point, size: F64, color: Str) {
+  pen.save()
+  pen.translate(at.x, at.y)
+  pen.scale(size / 20.0, size / 20.0)
+  pen.font = "600 20px system-ui, sans-serif"
+  pen.fill_style = color
+  pen.fill_text(text, 0, 1)
+  pen.restore()
+}
