@@ -19,6 +19,7 @@
 canvas { display: block; width: 100%; }
 
 .end-view { width: 600px; }
+#end { touch-action: none; }
 
 .slider {
   display: grid;
@@ -27,5 +28,4 @@ canvas { display: block; width: 100%; }
   align-items: center;
 }
 
-.slider > * { grid-column: auto; }
 .slider output { text-align: end; font-variant-numeric: tabular-nums; }

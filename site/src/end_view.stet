@@ -1,12 +1,18 @@
 // The end of the log, where the boards are chalked.
 import browser
 import worker
+import ./grips { Grip, grip_at }
 import ./mill
+import ./paint/chalk
 import ./paint/log_end
 import ./paint/pen { image_of }
 import ./wood/pictures { slice_picture }
+import ./wood/point { Point }
+import ./wood/tree { core_outline, outline }
 
 var slice_image: OffscreenCanvas? = none
+
+live core = core_outline(mill.trunk.bark)
 
 // A rough picture keeps up with the slider, and a sharp one follows when that rests.
 task picture_slice {
@@ -24,29 +30,97 @@ fn paint(canvas: HTMLCanvasElement) {
   log_end.paint_dial(pen, mill.roll)
   log_end.paint_trunk_behind(pen, mill.trunk.bark, mill.species, mill.depth)
   if @slice_image is some(image) { log_end.paint_slice(pen, image, mill.roll) }
+  chalk.paint_tints(pen, mill.pieces)
   log_end.paint_knot_shadows(pen, mill.branches)
-  log_end.paint_core(pen, mill.trunk.bark)
+  chalk.paint_overhangs(pen, mill.pieces, @core)
+  log_end.paint_core(pen, @core)
+  chalk.paint_outlines(pen, mill.pieces, mill.selected_piece)
+}
+
+// Where the pointer is on the end of the log, whichever element heard the event.
+pub fn point_on_end(event: PointerEvent) -> Point {
+  box = document.element("canvas#end").get_bounding_client_rect()
+  share = Point { x: event.client_x - box.left, y: event.client_y - box.top } / box.width
+  (share - Point { x: 0.5, y: 0.5 }) * log_end.end_span
+}
+
+fn grip_under(event: PointerEvent) -> Grip {
+  wood = outline(mill.trunk.bark, mill.depth)
+  slack = if event.touch { 3.0 } else { 1.5 }
+  grip_at(point_on_end(event), mill.setup.plan, mill.selected, wood, slack)
+}
+
+fn cursor_for(grip: Grip) -> Literal {
+  match grip {
+    :rolling => "grab"
+    :drawing => "crosshair"
+    :moving(_) | :carrying(_, _) => "move"
+    :stretching(_, corner, anchor) => if (corner.0 < anchor.0) == (corner.1 < anchor.1) {
+      "nwse-resize"
+    } else {
+      "nesw-resize"
+    }
+  }
 }
 
 pub view EndView() {
+  var hovered = Grip.drawing
+
   task repaint {
-    restart on mill.roll, @slice_image
+    restart on mill.setup, mill.selected, @slice_image
 
     await next_draw()
     paint(document.element("canvas#end"))
   }
 
+  fn press(event: PointerEvent) {
+    if event.button == 0 {
+      mill.begin_drag(grip_under(event), event.id, point_on_end(event))
+    }
+  }
+
+  fn follow(event: PointerEvent) {
+    if mill.drag is none { @hovered = grip_under(event) }
+    mill.drag_to(event.id, point_on_end(event))
+  }
+
   <section class="end-view" aria-label="The end of the log">
-    <canvas id="end" width="1200" height="1200" role="img" aria-label="The end of the log"></canvas>
-    <label class="slider">
-      <span>"Roll"</span>
-      <input type="range" min="0" max="359" value={mill.roll} on.input={mill.roll_to(value)}/>
+    <canvas
+      id="end"
+      width="1200"
+      height="1200"
+      role="img"
+      aria-label="The end of the log, with {mill.pieces.size.with_noun("board", "boards")} on it"
+      style.cursor={cursor_for(mill.drag?.grip else @hovered)}
+      on.pointerdown={press(event)}
+      on.pointermove={follow(event)}
+      on.pointerup={mill.end_drag(event.id)}
+      on.pointercancel={mill.cancel_drag()}
+    ></canvas>
+    <div class="slider">
+      <label for="roll">"Roll"</label>
+      <input
+        id="roll"
+        type="range"
+        min="0"
+        max="359"
+        value={mill.roll}
+        on.input={mill.preview_roll(value)}
+        on.change={mill.commit(mill.setup)}
+      />
       <output>"{mill.roll}°"</output>
-    </label>
-    <label class="slider">
-      <span>"Look inside"</span>
-      <input type="range" min="0" max="399" value={mill.depth} on.input={mill.look_at(value)}/>
+    </div>
+    <div class="slider">
+      <label for="depth">"Look inside"</label>
+      <input
+        id="depth"
+        type="range"
+        min="0"
+        max="399"
+        value={mill.depth}
+        on.input={mill.look_at(value)}
+      />
       <output>"{mill.depth} cm"</output>
-    </label>
+    </div>
   </section>
 }

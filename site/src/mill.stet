@@ -1,20 +1,127 @@
-// The log that's on the carriage.
+// The log that's on the carriage, and what the sawyer is doing to it.
+import storage
+import extra/undo
+import ./grips { Grip }
+import ./rules/yard { Degrees, LogNumber, Setup, Yard }
 import ./wood/grain { Grain }
+import ./wood/point { Point }
+import ./wood/shape { log_length }
 import ./wood/species { species_of }
 import ./wood/tree { Tree, turn_of }
 
-pub var number = 1
-pub var roll = 0
+// A press is only a click until the pointer has gone this many centimeters.
+const click_slack = 0.7
+
+pub data Drag { grip: Grip, pointer: Int, from: Point, has_moved: Bool = false }
+
+live saved = storage.slot("yard", Yard(), on.outside_change: start_afresh())
+var history = undo.History<Setup>.new()
+
+pub var number: LogNumber = 1
 
 // How far from the butt the end view looks, in centimeters.
 pub var depth = 0
+
+// The position in the plan of the board that's being worked on.
+pub var selected: Int? = none
+
+// While a drag lasts, its effect is shown but not saved.
+pub var drag: Drag? = none
+var draft: Setup? = none
+
+live job = @saved.value.job(@number)
+pub live setup = @draft else @job.setup
+pub live roll = @setup.roll
+pub live can_undo = @history.can_undo()
+pub live can_redo = @history.can_redo()
 
 pub live species = species_of(@number)
 pub live tree = Tree(@number)
 pub live grain = Grain(@tree)
 pub live trunk = @tree.rolled(@roll)
 pub live branches = @tree.branches.map(branch => branch.turned(turn_of(@roll)))
+pub live pieces = @setup.plan.boards.map(board => @trunk.cut(board))
+pub live selected_piece = if @selected is some(index) { @pieces.get(index) } else { none }
 
-pub fn roll_to(degrees: Int) { @roll = degrees }
+pub fn look_at(centimeters: Int) { @depth = centimeters.clamp(0, log_length - 1) }
 
-pub fn look_at(centimeters: Int) { @depth = centimeters }
+pub fn select(index: Int?) { @selected = index }
+
+// Saves a change as one step to undo. It ends any drag, whose board may no longer be there.
+pub fn commit(changed: Setup) {
+  if changed != @job.setup {
+    @history.record(@job.setup)
+    save(changed)
+  }
+
+  (@drag, @draft) = (none, none)
+}
+
+fn save(changed: Setup) {
+  log = @number
+  @saved.change(it => it.set_up(log, changed))
+}
+
+pub fn go_back() {
+  cancel_drag()
+  var restored = copy @job.setup
+  if @history.undo(edit restored) { restore(restored) }
+}
+
+pub fn go_forward() {
+  cancel_drag()
+  var restored = copy @job.setup
+  if @history.redo(edit restored) { restore(restored) }
+}
+
+// When a board comes or goes, the selected position may mean another board.
+fn restore(restored: Setup) {
+  if restored.plan.boards.size != @job.setup.plan.boards.size { @selected = none }
+  save(restored)
+}
+
+fn start_afresh() {
+  cancel_drag()
+  @history.clear()
+  @selected = none
+}
+
+pub fn preview_roll(degrees: Degrees) {
+  @drag = none
+  @draft = Setup { ..@job.setup, roll: degrees }
+}
+
+// A second finger is ignored while the first is down.
+pub fn begin_drag(grip: Grip, pointer: Int, from: Point) {
+  if @drag is some(held) and held.pointer != pointer { return }
+  @draft = none
+  @drag = Drag { grip, pointer, from }
+  match grip {
+    :moving(index) => @selected = index
+    :drawing | :carrying(_, _) => @selected = none
+    :rolling | :stretching(_, _, _) => {}
+  }
+}
+
+pub fn drag_to(pointer: Int, to: Point) {
+  held = @drag else return
+  is_click = not held.has_moved and (to - held.from).length() < click_slack
+  if held.pointer != pointer or is_click { return }
+  changed = held.grip.dragged(@job.setup, held.from, to)
+  if held.grip is :drawing | :carrying(_, _) {
+    count = @job.setup.plan.boards.size
+    @selected = if changed.plan.boards.size > count { count } else { none }
+  }
+
+  @drag = Drag { ..held, has_moved: true }
+  @draft = changed
+}
+
+pub fn end_drag(pointer: Int) {
+  if @drag?.pointer == pointer { commit(@setup) }
+}
+
+pub fn cancel_drag() {
+  (@drag, @draft) = (none, none)
+  if @selected_piece is none { @selected = none }
+}

@@ -9,8 +9,8 @@ import /site/src/wood/pictures { slice_reach }
 import /site/src/wood/point { Point, toward }
 import /site/src/wood/shape { log_length }
 import /site/src/wood/species { Species }
-import /site/src/wood/tree { core_outline, outline, turn_of }
-import ./pen { Pen, chalk, fill, fresh_pen, stroke, trace_circle, trace_line, trace_polygon }
+import /site/src/wood/tree { outline, turn_of }
+import ./pen { Pen, chalk_white, fill, fresh_pen, stroke, trace_circle, trace_line, trace_polygon }
 
 // The canvas shows this many centimeters each way.
 pub const end_span = 100.0
@@ -84,8 +84,8 @@ pub fn trace_cone(pen: Pen, start: Point, start_radius: F64, tip: Point, tip_rad
 }
 
 // A board that stays inside this line runs the whole length of the log.
-pub fn paint_core(pen: Pen, bark: Bark) {
-  trace_polygon(pen, core_outline(bark))
+pub fn paint_core(pen: Pen, core: [Point]) {
+  trace_polygon(pen, core)
   stroke(pen, "rgb(30 15 0 / 0.45)", 0.6, dash: 1.4)
-  stroke(pen, chalk, 0.3, dash: 1.4)
+  stroke(pen, chalk_white, 0.3, dash: 1.4)
 }

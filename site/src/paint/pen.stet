@@ -6,7 +6,7 @@ import /site/src/wood/point { Point }
 
 pub type Pen = CanvasRenderingContext2D
 
-pub const chalk = "#fff8e8"
+pub const chalk_white = "#fff8e8"
 pub const ink = "#1c1510"
 
 // Wipes the canvas, and scales its pen so that the canvas is `span` units wide.

@@ -3,7 +3,7 @@ import ./bark { Bark }
 import ./board { Board }
 import ./grades { Grade, deserved_grade, grade_for }
 import ./knots { Knot }
-import ./prices { price_of }
+import ./prices { firewood_under, price_of }
 import ./runs { Run }
 
 // The log as it lies on the carriage, after any rolling.
@@ -26,6 +26,8 @@ pub fn Trunk.cut(self, board: Board) -> Piece {
   grade = grade_for(knots)
   Piece { board, run, knots, grade, dollars: price_of(board, run.length(), grade) }
 }
+
+pub fn Piece.is_firewood(self) -> Bool { @run.length() < firewood_under }
 
 pub fn Piece.cubic_cm(self) -> Int { @board.width * @board.height * @run.length() }
 

@@ -1,0 +1,74 @@
+import test_tabs { css, open_blank_tab, open_tab, wait }
+import ./sawyer { drag_on_end, saved_boards, saved_setup }
+
+with test_tabs
+
+test "a drag on the wood draws a board in whole centimeters, and a click draws nothing" {
+  tab = open_tab("/")
+  drag_on_end(tab, (5.0, 5.0), (5.2, 5.1))
+  expect saved_boards(tab) == []
+  drag_on_end(tab, (10.3, 4.2), (-9.8, -0.3))
+  expect saved_boards(tab) == [(-10, 0, 20, 4)]
+  tab.reload()
+  expect tab.attribute(css("#end"), "aria-label") == "The end of the log, with 1 board on it"
+}
+
+test "drawing, moving and stretching all stop a blade short of another board" {
+  tab = open_tab("/")
+  drag_on_end(tab, (-10.0, 0.0), (10.0, 4.0))
+  drag_on_end(tab, (-5.0, -12.0), (5.0, 3.0))
+  expect saved_boards(tab) == [(-10, 0, 20, 4), (-5, -12, 10, 11)]
+  drag_on_end(tab, (0.0, -6.0), (2.0, 6.0))
+  expect saved_boards(tab)[1] == (-3, 5, 10, 11)
+  drag_on_end(tab, (7.0, 5.0), (12.0, -3.0))
+  expect saved_boards(tab) == [(-10, 0, 20, 4), (-3, 5, 15, 11)]
+}
+
+test "a drag that starts right beside a board still draws one" {
+  tab = open_tab("/")
+  drag_on_end(tab, (-10.0, 0.0), (10.0, 4.0))
+  drag_on_end(tab, (-6.0, 4.3), (6.0, 9.0))
+  expect saved_boards(tab)[1] == (-6, 5, 12, 4)
+}
+
+test "dragging the dial or the slider rolls the log, and the boards stay where they are" {
+  tab = open_tab("/")
+  drag_on_end(tab, (-10.0, 0.0), (10.0, 4.0))
+  drag_on_end(tab, (0.0, -48.0), (-48.0, 0.0))
+  expect saved_setup(tab).roll == 270 and tab.is_visible("270°")
+  tab.type("Roll", "45")
+  tab.press("enter")
+  expect saved_setup(tab).roll == 45 and saved_boards(tab) == [(-10, 0, 20, 4)]
+}
+
+test "a second finger doesn't take over a drag, and a touch that's canceled leaves no board" {
+  tab = open_blank_tab()
+  tab.add_touch_screen()
+  tab.visit("/")
+  (end, cm) = (css("#end"), tab.bounding_box(css("#end")).width / 100.0)
+  tab.finger_down(end, 40.0 * cm, 50.0 * cm)
+  tab.finger_move(end, 60.0 * cm, 54.0 * cm)
+  tab.finger_down(end, 50.0 * cm, 30.0 * cm, finger: 2)
+  tab.finger_move(end, 60.0 * cm, 40.0 * cm, finger: 2)
+  tab.finger_up(finger: 2)
+  tab.finger_up()
+  expect saved_boards(tab) == [(-10, 0, 20, 4)]
+  tab.finger_down(end, 40.0 * cm, 60.0 * cm)
+  tab.finger_move(end, 60.0 * cm, 70.0 * cm)
+  tab.cancel_touch()
+  expect tab.attribute(end, "aria-label") == "The end of the log, with 1 board on it"
+}
+
+// At the butt, the first log has wood 38 cm below the middle. At 2 m it has bent up and away.
+test "looking inside shows the slice at that depth, and rolling turns it" {
+  tab = open_tab("/")
+  cm = tab.bounding_box(css("#end")).width / 100.0
+  wait(1s)
+  expect tab.color_at(css("#end"), 50.0 * cm, 88.0 * cm).r > 200
+  expect tab.color_at(css("#end"), 50.0 * cm, 9.0 * cm).r < 150
+  tab.type("Roll", "180")
+  expect tab.color_at(css("#end"), 50.0 * cm, 12.0 * cm).r > 200
+  tab.type("Look inside", "200")
+  wait(1s)
+  expect tab.color_at(css("#end"), 50.0 * cm, 12.0 * cm).r < 150
+}
