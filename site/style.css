@@ -12,20 +12,138 @@
 }
 
 .mill {
+  display: flex;
+  flex-direction: column;
   min-height: 100dvh;
-  background: radial-gradient(70rem 50rem at 30% 45%, #30251b, var(--floor));
+  background: radial-gradient(60rem 45rem at 32% 48%, #3a2e22, var(--floor));
 }
 
+.mill > header {
+  display: flex;
+  flex-wrap: wrap;
+  gap: 0.25rem 0.75rem;
+  align-items: center;
+  margin: 0;
+  padding: 0.6rem 1.25rem;
+  min-height: 3.6rem;
+  border-bottom: 1px solid var(--line);
+}
+
+h1 { margin: 0 auto 0 0; font-size: 1.5rem; color: #f6e3c3; }
 canvas { display: block; width: 100%; }
 
-.end-view { width: 600px; }
+/* The bench, where the log is marked out. */
+
+.bench {
+  --bench-height: max(100dvh - 3.6rem, 36rem);
+  display: grid;
+  grid-template-columns: 6.5rem minmax(0, 1fr) clamp(27rem, 41vw, 44rem);
+  gap: 1rem;
+  width: 100%;
+  max-width: 115rem;
+  height: var(--bench-height);
+  margin-inline: auto;
+  padding: 1rem 1.25rem;
+}
+
+.rack { display: grid; gap: 0.5rem; align-content: center; }
+
+.rack button {
+  display: grid;
+  gap: 0;
+  justify-items: center;
+  padding: 0.4rem 0.25rem;
+  border: 1px solid var(--line);
+  border-radius: var(--radius);
+  background: var(--panel);
+  font-size: 0.8rem;
+  line-height: 1.25;
+  text-align: center;
+  cursor: grab;
+  touch-action: none;
+  user-select: none;
+}
+
+.rack button:hover { border-color: var(--amber); }
+.rack svg { width: 100%; max-width: 4rem; height: auto; fill: #e3b87c; }
+.rack small { color: var(--muted-foreground); }
+
+.end-view {
+  display: grid;
+  gap: 0.35rem;
+  place-self: center;
+  width: min(100%, var(--bench-height) - 6.5rem);
+}
+
 #end { touch-action: none; }
 
 .slider {
   display: grid;
-  grid-template-columns: auto 1fr 3.6rem;
-  gap: 0.75rem;
+  grid-template-columns: 5.2rem 1fr 3.4rem;
+  gap: 0.5rem;
   align-items: center;
 }
 
 .slider output { text-align: end; font-variant-numeric: tabular-nums; }
+
+.side-panel {
+  display: flex;
+  flex-direction: column;
+  min-height: 0;
+  overflow: hidden;
+  border: 1px solid var(--line);
+  border-radius: 0.75rem;
+  background: var(--panel);
+}
+
+.tally { --background: var(--panel); flex: 1; min-height: 0; border: 0; border-radius: 0; }
+.tally td { height: auto; padding-block: 0.3rem; }
+.tally :is(th, td):first-child { padding-inline-start: 1rem; }
+.tally :is(th, td):last-child { padding-inline-end: 1rem; }
+.tally :is(th, td):not(:last-child) { text-align: start; }
+.tally th:not(:last-child) button { flex-direction: row; justify-content: start; }
+.tally .row-link { display: flex; gap: 0.5rem; align-items: center; white-space: nowrap; }
+
+.disk {
+  display: inline-grid;
+  flex: none;
+  place-items: center;
+  width: 1.4rem;
+  height: 1.4rem;
+  border-radius: 50%;
+  background: #f6e3c3;
+  color: var(--floor);
+  font: 700 0.75rem var(--font-sans);
+}
+
+.usable { display: flex; gap: 0.5rem; align-items: center; white-space: nowrap; }
+.run-bar { flex: none; width: 6rem; height: auto; }
+.run-bar .lost { fill: #f0574a; }
+.run-bar .kept { fill: #e3b87c; }
+.run-bar circle { fill: #9a4a17; }
+.run-bar circle.dead { fill: #120a04; }
+
+.grade {
+  padding: 0.1rem 0.5rem;
+  border-radius: 1rem;
+  color: var(--floor);
+  font-size: 0.78rem;
+  font-weight: 600;
+}
+
+.grade.clear { background: #6fdc9a; }
+.grade.select { background: #74c4f5; }
+.grade.common { background: #f7dc5c; }
+.grade.rustic { background: #c9a0e8; }
+.grade.firewood { background: #f0574a; }
+
+.till {
+  display: flex;
+  gap: 1rem;
+  align-items: center;
+  justify-content: space-between;
+  padding: 0.7rem 1rem;
+  border-top: 1px solid var(--line);
+}
+
+.till strong { font: 700 1.9rem/1 var(--font-heading); color: var(--amber); }

@@ -3,16 +3,16 @@ import json
 import test_tabs { BrowserTab, css }
 import ./rules/yard { Setup, Yard }
 
-pub fn point_on_end(tab: BrowserTab, x: F64, y: F64) {
+pub fn aim_at(tab: BrowserTab, x: F64, y: F64) {
   scale = tab.bounding_box(css("#end")).width / 100.0
   tab.point_at(css("#end"), (x + 50.0) * scale, (y + 50.0) * scale)
 }
 
 // Presses and moves, but doesn't let go.
 pub fn hold(tab: BrowserTab, from: (F64, F64), to: (F64, F64)) {
-  point_on_end(tab, from.0, from.1)
+  aim_at(tab, from.0, from.1)
   tab.pointer_down()
-  point_on_end(tab, to.0, to.1)
+  aim_at(tab, to.0, to.1)
 }
 
 pub fn drag_on_end(tab: BrowserTab, from: (F64, F64), to: (F64, F64)) {
@@ -28,4 +28,12 @@ pub fn saved_setup(tab: BrowserTab, number: Int = 1) -> Setup {
 // The left, top, width and height of each board that's saved.
 pub fn saved_boards(tab: BrowserTab) -> List<(Int, Int, Int, Int)> {
   saved_setup(tab).plan.boards.map(it => (Int(it.left), Int(it.top), Int(it.width), Int(it.height)))
+}
+
+// Four boards on the first log, which between them have most of what a board can have.
+pub fn chalk_four_boards(tab: BrowserTab) {
+  drag_on_end(tab, (-14.0, -16.0), (8.0, 2.0))
+  drag_on_end(tab, (22.0, -12.0), (10.0, -8.0))
+  drag_on_end(tab, (-13.0, 14.0), (13.0, 18.0))
+  drag_on_end(tab, (-28.0, -16.0), (-24.0, 10.0))
 }

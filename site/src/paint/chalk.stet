@@ -65,12 +65,12 @@ fn paint_label(pen: Pen, board: Board, number: Int) {
   pen.save()
   pen.translate(middle.x, middle.y)
   if has_room and board.width < 13 { pen.rotate(-pi / 2.0) }
-  disk = Point { x: if has_room { -4.2 } else { 0.0 } }
+  disk = Point { x: if has_room { -4.7 } else { 0.0 } }
   trace_circle(pen, disk, radius)
   fill(pen, ink)
   write(pen, "{number}", disk, 1.3 * radius, chalk_white)
   if has_room {
-    write(pen, "{board.width} × {board.height}", Point { x: 1.7 }, 1.5 * radius, ink)
+    write(pen, "{board.width} × {board.height}", Point { x: 1.6 }, 1.4 * radius, ink)
   }
 
   pen.restore()

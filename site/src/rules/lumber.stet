@@ -1,5 +1,5 @@
 // What comes out of the log where a board is chalked.
-import ./bark { Bark }
+import ./bark { Bark, mm_per_cm }
 import ./board { Board }
 import ./grades { Grade, deserved_grade, grade_for }
 import ./knots { Knot }
@@ -30,5 +30,11 @@ pub fn Trunk.cut(self, board: Board) -> Piece {
 pub fn Piece.is_firewood(self) -> Bool { @run.length() < firewood_under }
 
 pub fn Piece.cubic_cm(self) -> Int { @board.width * @board.height * @run.length() }
+
+// How far from the butt one of its knots crosses it, in centimeters.
+pub fn Piece.depth_of(self, knot: Knot) -> Int {
+  inside = knot.balls.filter(ball => ball.meets(@board, @run))
+  (inside[inside.size / 2].z / mm_per_cm).clamp(@run.start, @run.end)
+}
 
 pub fn total_dollars(pieces: [Piece]) -> Int { pieces.sum(piece => piece.dollars) }

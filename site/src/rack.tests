@@ -1,0 +1,35 @@
+import test_tabs { css, open_tab }
+import ./sawyer { aim_at, saved_boards }
+
+with test_tabs
+
+test "a size that's dragged from the rack lands under the pointer, once" {
+  tab = open_tab("/")
+  tab.hover("Add Beam 18 × 14")
+  tab.pointer_down()
+  aim_at(tab, 5.0, -3.0)
+  tab.pointer_up()
+  expect saved_boards(tab) == [(-4, -10, 18, 14)]
+}
+
+test "a size that's dragged onto the log and off again isn't added" {
+  tab = open_tab("/")
+  tab.hover("Add Small beam 10 × 10")
+  tab.pointer_down()
+  aim_at(tab, 0.0, 0.0)
+  expect tab.count(css(".row-link")) == 1
+  tab.hover(css("h1"))
+  tab.pointer_up()
+  expect tab.count(css(".row-link")) == 0
+  tab.press_in("Add Small beam 10 × 10", "enter")
+  expect saved_boards(tab).size == 1
+}
+
+test "each click adds a board beside the last, until the saw is full" {
+  set_time_limit(120s)
+  tab = open_tab("/")
+  for _ in 0..40 { tab.click("Add Batten 7 × 4") }
+  boards = saved_boards(tab)
+  expect boards.size == 40 and (boards[1].1 - boards[0].1).abs() == 5
+  expect tab.is_disabled("Add Batten 7 × 4")
+}

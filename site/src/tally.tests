@@ -1,0 +1,38 @@
+import test_tabs { css, open_tab }
+import ./sawyer { chalk_four_boards, drag_on_end }
+
+with test_tabs
+
+// The prices are worked out by hand. The beam is 0.1584 m³ at $550, the plank 0.0192 m³ at $1,500,
+// and the two short ones 0.0199 and 0.0153 m³ at half of $1,400.
+test "the tally gives each board's length, grade and price, and adds them up" {
+  tab = open_tab("/")
+  expect tab.texts(css("#total")) == ["$0"] and tab.has_text(css(".tally"), "No boards yet.")
+  chalk_four_boards(tab)
+  expect tab.texts(css(".usable")) == ["400 cm", "400 cm", "191 cm", "147 cm"]
+  expect tab.texts(css(".tally .grade")) == ["Rustic", "Clear", "Select", "Select"]
+  expect tab.texts(css(".tally td:last-child")) == ["$87", "$28", "$13", "$10"]
+  expect tab.texts(css("#total")) == ["$138"]
+
+  // All 11 branches start in the beam, and each short plank crosses one of them.
+  expect tab.count(css(".run-bar circle")) == 13 and tab.count(css(".run-bar .dead")) == 4
+}
+
+test "rolling the log grades the boards again" {
+  tab = open_tab("/")
+  drag_on_end(tab, (-4.0, 30.0), (4.0, 34.0))
+  expect tab.texts(css(".tally .grade")) == ["Firewood"] and tab.texts(css("#total")) == ["$0"]
+  drag_on_end(tab, (0.0, 32.0), (0.0, 24.0))
+  expect tab.texts(css(".usable")) != ["400 cm"]
+  tab.type("Roll", "180")
+  expect tab.texts(css(".usable")) == ["400 cm"]
+}
+
+test "a row still picks its own board after the tally is sorted" {
+  tab = open_tab("/")
+  chalk_four_boards(tab)
+  tab.click("Price")
+  expect tab.texts(css(".tally .disk")) == ["4", "3", "2", "1"]
+  tab.click("Board 2, Plank 12 × 4")
+  expect tab.texts(css("[aria-current=true] .disk")) == ["2"]
+}
