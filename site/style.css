@@ -30,6 +30,7 @@
 }
 
 h1 { margin: 0 auto 0 0; font-size: 1.5rem; color: #f6e3c3; }
+.plan-buttons { display: flex; }
 canvas { display: block; width: 100%; }
 
 /* The bench, where the log is marked out. */
@@ -75,7 +76,7 @@ canvas { display: block; width: 100%; }
   width: min(100%, var(--bench-height) - 6.5rem);
 }
 
-#end { touch-action: none; }
+#end { touch-action: none; outline: none; }
 
 .slider {
   display: grid;
@@ -95,6 +96,20 @@ canvas { display: block; width: 100%; }
   border-radius: 0.75rem;
   background: var(--panel);
 }
+
+.inspector {
+  display: grid;
+  gap: 0.35rem;
+  align-content: center;
+  min-height: 6.4rem;
+  padding: 0.4rem 1rem;
+  border-block: 1px solid var(--line);
+}
+
+.inspector p { margin: 0; }
+.inspector .tools { display: flex; flex-wrap: wrap; gap: 0.4rem; align-items: center; }
+.inspector h2 { margin: 0 auto 0 0; font-size: 1.1rem; }
+.inspector input { width: 4rem; }
 
 .tally { --background: var(--panel); flex: 1; min-height: 0; border: 0; border-radius: 0; }
 .tally td { height: auto; padding-block: 0.3rem; }

@@ -1,5 +1,10 @@
+import icons { Icon }
 import widgets/toasts
+import widgets/tooltips
+import ./edits
 import ./end_view { EndView }
+import ./inspector { Inspector }
+import ./keys
 import ./mill
 import ./rack { Rack }
 import ./rules/lumber { total_dollars }
@@ -7,10 +12,28 @@ import ./tally { Tally }
 import ./words { money }
 
 view Page() {
-  <div class="mill dark">
-    <header><h1>"Boards from a Crooked Log"</h1></header>
+  <div class="mill dark" on.keydown={keys.press(event)}>
+    <header>
+      <h1>"Boards from a Crooked Log"</h1>
+      <PlanButtons/>
+    </header>
     <Bench/>
     <toasts.ToastList/>
+    <tooltips.Tooltips/>
+  </div>
+}
+
+view PlanButtons() {
+  <div class="plan-buttons">
+    <button class="ghost" disabled={not mill.can_undo} on.click={mill.go_back()}>
+      <Icon name={icons.undo_2}/>"Undo"
+    </button>
+    <button class="ghost" disabled={not mill.can_redo} on.click={mill.go_forward()}>
+      <Icon name={icons.redo_2}/>"Redo"
+    </button>
+    <button class="ghost" disabled={mill.pieces.is_empty()} on.click={edits.clear()}>
+      <Icon name={icons.eraser}/>"Wipe off"
+    </button>
   </div>
 }
 
@@ -19,6 +42,7 @@ view Bench() {
     <Rack/>
     <EndView/>
     <div class="side-panel">
+      <Inspector/>
       <Tally/>
       <footer class="till">
         <p><strong id="total">{money(total_dollars(mill.pieces))}</strong></p>

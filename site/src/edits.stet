@@ -1,7 +1,8 @@
 // The changes that buttons and keys make to the plan. Each one says so if it can't be made.
 import widgets/toasts
 import ./mill
-import ./rules/fitting { Wish, nearest_place, wish_around }
+import ./rules/board { Board, board_at }
+import ./rules/fitting { Wish, nearest_place, resized, wish_around, wish_for }
 import ./rules/plan { Plan, max_boards }
 import ./rules/yard { Setup }
 import ./wood/point { whole }
@@ -24,5 +25,68 @@ fn add_near(wish: Wish) {
     toasts.show("The saw takes at most {max_boards} boards.")
   } else {
     toasts.show("There's no room for another board of that size.")
+  }
+}
+
+pub fn duplicate() {
+  if mill.selected_piece is some(piece) { add_near(wish_for(piece.board)) }
+}
+
+pub fn remove() {
+  index = mill.selected else return
+  var plan = copy mill.setup.plan
+  plan.remove(index)
+  commit(plan)
+  mill.select(none)
+}
+
+pub fn clear() {
+  commit(Plan())
+  mill.select(none)
+}
+
+pub fn nudge(across: Int, down: Int) {
+  board = mill.selected_piece?.board else return
+  put_in_place(board_at(board.left + across, board.top + down, board.width, board.height), "move")
+}
+
+pub fn resize(width: Int, height: Int) {
+  index = mill.selected else return
+  put_in_place(resized(mill.setup.plan, index, width, height), "be {width} × {height}")
+}
+
+// Stands a flat board on its edge, or lays it down again.
+pub fn turn() {
+  board = mill.selected_piece?.board else return
+  (x, y) = (board.left + board.width / 2, board.top + board.height / 2)
+  wish = wish_around(x, y, board.height, board.width)
+  put_in_place(nearest_place(mill.setup.plan, wish, in_place_of: mill.selected), "turn")
+}
+
+fn put_in_place(found: Board?, attempt: Str) {
+  index = mill.selected else return
+  var plan = copy mill.setup.plan
+  if found is some(board) and plan.replace(index, board) {
+    commit(plan)
+  } else {
+    complain("Board {index + 1} has no room to {attempt}.")
+  }
+}
+
+// A key that's held down would otherwise fill the screen with toasts.
+pub action complain(text: Text) {
+  skip if running
+
+  toasts.show(text, duration: 2s)
+  await sleep(2s)
+}
+
+pub fn roll_by(degrees: Int) {
+  mill.commit(Setup { ..mill.setup, roll: (mill.roll + degrees).floor_mod(360) })
+}
+
+pub fn select_next() {
+  if not mill.pieces.is_empty() {
+    mill.select(((mill.selected else -1) + 1) % mill.pieces.size)
   }
 }

@@ -2,6 +2,7 @@
 import browser
 import worker
 import ./grips { Grip, grip_at }
+import ./keys
 import ./mill
 import ./paint/chalk
 import ./paint/log_end
@@ -90,6 +91,7 @@ pub view EndView() {
       width="1200"
       height="1200"
       role="img"
+      tabindex="-1"
       aria-label="The end of the log, with {mill.pieces.size.with_noun("board", "boards")} on it"
       style.cursor={cursor_for(mill.drag?.grip else @hovered)}
       on.pointerdown={press(event)}
@@ -97,7 +99,7 @@ pub view EndView() {
       on.pointerup={mill.end_drag(event.id)}
       on.pointercancel={mill.cancel_drag()}
     ></canvas>
-    <div class="slider">
+    <div class="slider" on.keydown={keys.keep_arrows(event)}>
       <label for="roll">"Roll"</label>
       <input
         id="roll"
@@ -110,7 +112,7 @@ pub view EndView() {
       />
       <output>"{mill.roll}°"</output>
     </div>
-    <div class="slider">
+    <div class="slider" on.keydown={keys.keep_arrows(event)}>
       <label for="depth">"Look inside"</label>
       <input
         id="depth"

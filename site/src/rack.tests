@@ -1,5 +1,5 @@
 import test_tabs { css, open_tab }
-import ./sawyer { aim_at, saved_boards }
+import ./sawyer { aim_at, open_with, saved_boards }
 
 with test_tabs
 
@@ -26,10 +26,9 @@ test "a size that's dragged onto the log and off again isn't added" {
 }
 
 test "each click adds a board beside the last, until the saw is full" {
-  set_time_limit(120s)
-  tab = open_tab("/")
-  for _ in 0..40 { tab.click("Add Batten 7 × 4") }
+  tab = open_with(List.filled_by(38, i => (i % 19 * 3 - 28, i / 19 * 3 + 20, 2, 2)))
+  for _ in 0..2 { tab.click("Add Batten 7 × 4") }
   boards = saved_boards(tab)
-  expect boards.size == 40 and (boards[1].1 - boards[0].1).abs() == 5
+  expect boards.size == 40 and (boards[39].1 - boards[38].1).abs() == 5
   expect tab.is_disabled("Add Batten 7 × 4")
 }

@@ -1,7 +1,23 @@
 // What page tests do to the log. Places are in centimeters from the middle of the butt.
 import json
-import test_tabs { BrowserTab, css }
+import test_tabs { BrowserTab, css, open_blank_tab }
+import ./rules/board { Board }
+import ./rules/plan { Plan }
 import ./rules/yard { Setup, Yard }
+
+// Opens the first log, with boards of this left, top, width and height already on it.
+pub fn open_with(boards: [(Int, Int, Int, Int)]) -> BrowserTab {
+  var plan = Plan(), yard = Yard()
+  for (left, top, width, height) in boards {
+    if not plan.add(Board { left, top, width, height }) { panic("the test's boards are apart") }
+  }
+
+  yard.set_up(1, Setup { plan })
+  tab = open_blank_tab()
+  tab.store(:local, "yard", json.encode(yard))
+  tab.visit("/")
+  tab
+}
 
 pub fn aim_at(tab: BrowserTab, x: F64, y: F64) {
   scale = tab.bounding_box(css("#end")).width / 100.0

@@ -1,0 +1,62 @@
+// The board that's picked: its size, its tools, and how it would turn out.
+import icons { Icon }
+import ./edits
+import ./mill
+import ./rules/board { Side, max_side, min_side }
+import ./rules/lumber { Piece }
+import ./words { verdict }
+
+pub view Inspector() {
+  <section class="inspector" aria-label="The board that's picked" tabindex="-1">
+    if mill.selected is some(index) and mill.selected_piece is some(piece) {
+      <Tools key={index} number={index + 1} piece={piece}/>
+      <p role="status">{verdict(piece)}</p>
+    } else {
+      <p class="muted">
+        "Drag on the wood to draw a board, and on the bark to roll the log. "
+        "A board inside the dashed line runs the whole 4 m. "
+        "The dark streaks are knots, somewhere along the log."
+      </p>
+    }
+  </section>
+}
+
+view Tools(number: Int, piece: Piece) {
+  board = piece.board
+
+  <div class="tools">
+    <h2>"Board {number}"</h2>
+    <SideField label="Width" size={board.width} on.resize={edits.resize(value, board.height)}/>
+    "×"
+    <SideField label="Height" size={board.height} on.resize={edits.resize(board.width, value)}/>
+    "cm"
+    <button class="ghost icon" aria-label="Turn" data-tip="Turn" on.click={edits.turn()}>
+      <Icon name={icons.rotate_cw_square}/>
+    </button>
+    <button class="ghost icon" aria-label="Copy" data-tip="Copy" on.click={edits.duplicate()}>
+      <Icon name={icons.copy_plus}/>
+    </button>
+    <button class="ghost icon" aria-label="Remove" data-tip="Remove" on.click={edits.remove()}>
+      <Icon name={icons.trash_2}/>
+    </button>
+  </div>
+}
+
+view SideField(label: Str, size: Int, on.resize: Side) {
+  fn enter(text: Str) {
+    if text.to_int() is some(number) and Side.of(number) is some(side) {
+      on.resize(side)
+    } else {
+      edits.complain("A side is a whole number from {min_side} to {max_side} cm.")
+    }
+  }
+
+  <input
+    type="number"
+    aria-label={label}
+    min={min_side}
+    max={max_side}
+    value="{size}"
+    on.change={enter(value)}
+  />
+}

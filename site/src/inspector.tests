@@ -1,0 +1,61 @@
+import test_tabs { css, open_tab, wait }
+import ./sawyer { chalk_four_boards, drag_on_end, saved_boards }
+
+with test_tabs
+
+test "the board that's picked is described in words" {
+  tab = open_tab("/")
+  chalk_four_boards(tab)
+  for (label, words) in [
+    ("Board 1, Beam 22 × 18", "It runs the whole length, with 8 sound and 3 dead knots."),
+    ("Board 2, Plank 12 × 4", "It runs the whole length, with no knots."),
+    (
+      "Board 3, Wide plank 26 × 4",
+      "It stays inside the bark from 0 to 191 cm, with 1 dead knot. Under 250 cm is half price.",
+    ),
+  ] {
+    tab.click(label)
+    expect tab.texts(css(".inspector p")) == [words]
+  }
+}
+
+test "a size that's typed is taken if it's whole and fits, and otherwise the field goes back" {
+  tab = open_tab("/")
+  drag_on_end(tab, (-10.0, 6.0), (10.0, 10.0))
+  drag_on_end(tab, (-10.0, -4.0), (10.0, -8.0))
+  drag_on_end(tab, (0.0, 0.0), (8.0, 4.0))
+  tab.type("Width", "12")
+  tab.press("enter")
+  for (typed, complaint) in [
+    ("4.5", "A side is a whole number from 2 to 60 cm."),
+    ("", "A side is a whole number from 2 to 60 cm."),
+    ("9", "Board 3 has no room to be 12 × 9."),
+  ] {
+    tab.type("Height", typed)
+    tab.press("enter")
+    expect tab.is_visible(complaint) and tab.value("Height") == "4"
+    wait(3s)
+  }
+
+  expect saved_boards(tab)[2] == (0, 0, 12, 4)
+}
+
+test "a size that's half typed doesn't go to the next board that's picked" {
+  tab = open_tab("/")
+  drag_on_end(tab, (-10.0, 6.0), (10.0, 10.0))
+  drag_on_end(tab, (-10.0, -4.0), (10.0, -8.0))
+  tab.type("Width", "12")
+  drag_on_end(tab, (0.0, 8.0), (0.0, 12.0))
+  expect saved_boards(tab)[0] == (-10, 10, 20, 4) and tab.value("Width") == "20"
+}
+
+test "a board can be turned, copied and removed" {
+  tab = open_tab("/")
+  drag_on_end(tab, (-10.0, 0.0), (10.0, 4.0))
+  tab.click("Turn")
+  tab.click("Copy")
+  expect saved_boards(tab) == [(-2, -8, 4, 20), (-7, -8, 4, 20)]
+  tab.click("Board 1, Plank 4 × 20")
+  tab.click("Remove")
+  expect saved_boards(tab) == [(-7, -8, 4, 20)] and not tab.is_visible("Remove")
+}

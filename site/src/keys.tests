@@ -1,0 +1,63 @@
+import test_tabs { open_tab, wait }
+import ./sawyer { drag_on_end, hold, saved_boards, saved_setup }
+
+with test_tabs
+
+test "the keys move, resize and roll, and a board stops short of its neighbor" {
+  tab = open_tab("/")
+  drag_on_end(tab, (-10.0, 6.0), (10.0, 10.0))
+  drag_on_end(tab, (0.0, 0.0), (8.0, 4.0))
+  for key in ["left", "shift+right", "shift+up", "down", "down", "down", "["] { tab.press(key) }
+  expect saved_boards(tab)[1] == (-1, 2, 9, 3) and saved_setup(tab).roll == 359
+  expect tab.is_visible("Board 2 has no room to move.")
+  tab.press("n")
+  tab.press("delete")
+  expect saved_boards(tab) == [(-1, 2, 9, 3)]
+}
+
+test "a slider that has the focus keeps the arrows, until the log is pressed again" {
+  tab = open_tab("/")
+  drag_on_end(tab, (0.0, 0.0), (8.0, 4.0))
+  tab.press_in("Roll", "right")
+  drag_on_end(tab, (4.0, 2.0), (4.0, 2.0))
+  tab.press("down")
+  expect saved_setup(tab).roll == 1 and saved_boards(tab) == [(0, 1, 8, 4)]
+}
+
+test "a key calls off a drag, and letting go afterward changes nothing" {
+  tab = open_tab("/")
+  drag_on_end(tab, (0.0, 0.0), (8.0, 4.0))
+  for key in ["escape", "delete", "control+z"] {
+    hold(tab, (4.0, 2.0), (10.0, 10.0))
+    tab.press(key)
+    tab.pointer_up()
+    expect saved_boards(tab) == [(0, 0, 8, 4)]
+  }
+}
+
+test "each drag, roll and wipe is one step to undo and redo" {
+  tab = open_tab("/")
+  expect tab.is_disabled("Undo")
+  drag_on_end(tab, (0.0, 0.0), (8.0, 4.0))
+  drag_on_end(tab, (4.0, 2.0), (4.0, 2.0))
+  drag_on_end(tab, (0.0, -48.0), (48.0, 0.0))
+  tab.click("Wipe off")
+  tab.click("Undo")
+  expect saved_boards(tab) == [(0, 0, 8, 4)] and saved_setup(tab).roll == 90
+  tab.press("control+z")
+  tab.click("Undo")
+  expect saved_boards(tab) == [] and saved_setup(tab).roll == 0 and tab.is_disabled("Undo")
+  tab.click("Redo")
+  expect saved_boards(tab) == [(0, 0, 8, 4)]
+}
+
+test "another tab's change calls off a drag, and can't be undone from this one" {
+  (tab, other) = (open_tab("/"), open_tab("/"))
+  drag_on_end(tab, (0.0, 0.0), (8.0, 4.0))
+  hold(tab, (4.0, 2.0), (10.0, 10.0))
+  wait(1s)
+  other.click("Wipe off")
+  wait(1s)
+  tab.pointer_up()
+  expect saved_boards(tab) == [] and tab.is_disabled("Undo")
+}
