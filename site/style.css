@@ -12,6 +12,7 @@
 }
 
 .mill {
+  --background: var(--panel);
   display: flex;
   flex-direction: column;
   min-height: 100dvh;
@@ -73,14 +74,14 @@ canvas { display: block; width: 100%; }
   display: grid;
   gap: 0.35rem;
   place-self: center;
-  width: min(100%, var(--bench-height) - 6.5rem);
+  width: min(100%, var(--bench-height) - 4.5rem);
 }
 
 #end { touch-action: none; outline: none; }
 
 .slider {
   display: grid;
-  grid-template-columns: 5.2rem 1fr 3.4rem;
+  grid-template-columns: auto 1fr 3.4rem;
   gap: 0.5rem;
   align-items: center;
 }
@@ -97,6 +98,9 @@ canvas { display: block; width: 100%; }
   background: var(--panel);
 }
 
+.long-view .slider { padding: 0 1rem 0.5rem; }
+#long { cursor: ew-resize; touch-action: pan-y; }
+
 .inspector {
   display: grid;
   gap: 0.35rem;
@@ -111,7 +115,8 @@ canvas { display: block; width: 100%; }
 .inspector h2 { margin: 0 auto 0 0; font-size: 1.1rem; }
 .inspector input { width: 4rem; }
 
-.tally { --background: var(--panel); flex: 1; min-height: 0; border: 0; border-radius: 0; }
+.tally { flex: 1; min-height: 0; border: 0; border-radius: 0; }
+.tally tr:not(:hover, :has([aria-current=true])) { --row-background: var(--panel); }
 .tally td { height: auto; padding-block: 0.3rem; }
 .tally :is(th, td):first-child { padding-inline-start: 1rem; }
 .tally :is(th, td):last-child { padding-inline-end: 1rem; }

@@ -5,6 +5,7 @@ import ./edits
 import ./end_view { EndView }
 import ./inspector { Inspector }
 import ./keys
+import ./long_view { LongView }
 import ./mill
 import ./rack { Rack }
 import ./rules/lumber { total_dollars }
@@ -42,6 +43,7 @@ view Bench() {
     <Rack/>
     <EndView/>
     <div class="side-panel">
+      <LongView/>
       <Inspector/>
       <Tally/>
       <footer class="till">

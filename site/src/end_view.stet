@@ -11,7 +11,7 @@ import ./wood/pictures { slice_picture }
 import ./wood/point { Point }
 import ./wood/tree { core_outline, outline }
 
-var slice_image: OffscreenCanvas? = none
+pub var slice_image: OffscreenCanvas? = none
 
 live core = core_outline(mill.trunk.bark)
 
@@ -111,18 +111,6 @@ pub view EndView() {
         on.change={mill.commit(mill.setup)}
       />
       <output>"{mill.roll}°"</output>
-    </div>
-    <div class="slider" on.keydown={keys.keep_arrows(event)}>
-      <label for="depth">"Look inside"</label>
-      <input
-        id="depth"
-        type="range"
-        min="0"
-        max="399"
-        value={mill.depth}
-        on.input={mill.look_at(value)}
-      />
-      <output>"{mill.depth} cm"</output>
     </div>
   </section>
 }

@@ -53,3 +53,20 @@ pub fn chalk_four_boards(tab: BrowserTab) {
   drag_on_end(tab, (-13.0, 14.0), (13.0, 18.0))
   drag_on_end(tab, (-28.0, -16.0), (-24.0, 10.0))
 }
+
+// A full plan for the first log, such as a player might end up with.
+pub const full_plan: List<(Int, Int, Int, Int)> = [
+  (-10, -18, 18, 20),
+  (9, -18, 4, 26),
+  (14, -16, 4, 25),
+  (19, -12, 4, 14),
+  (-15, -22, 4, 26),
+  (-20, -20, 4, 25),
+  (-25, -12, 4, 16),
+  (-10, -23, 24, 4),
+  (-9, -28, 16, 4),
+  (-10, 3, 18, 5),
+  (-18, 9, 30, 4),
+  (-15, 14, 22, 4),
+  (-12, 19, 18, 5),
+]

@@ -22,10 +22,10 @@ live lines = List.filled_by(mill.pieces.size, index => {
 
 pub view Tally() {
   live columns = [
-    column("number", "Board", width: 185),
-    column("length", "Usable length", width: 165),
-    column("grade", "Grade"),
-    column("dollars", "Price", numeric: true),
+    column("number", "Board", width: 175),
+    column("length", "Usable length", width: 170),
+    column("grade", "Grade", width: 90),
+    column("dollars", "Price", width: 70, numeric: true),
   ]
 
   live table = data_table.table(@lines, line => "{line.number}", @columns, is_paged: false)
@@ -67,7 +67,7 @@ view RunBar(piece: Piece) {
     <rect class="lost" y="17" width={log_length} height="10"/>
     <rect class="kept" x={piece.run.start} width={piece.run.length()} height="44" rx="6"/>
     for i, knot in piece.knots key i {
-      <circle class.dead={knot.is_dead} cx={piece.depth_of(knot)} cy="22" r="12"/>
+      <circle class.dead={knot.is_dead} cx={piece.crossing_of(knot).z / 10} cy="22" r="12"/>
     }
   </svg>
 }

@@ -1,16 +1,17 @@
 // The log seen from its butt. The pen works in centimeters, from the middle of the butt.
 import browser
-import math { pi }
 import /site/src/rules/bark { Bark }
 import /site/src/wood/branches { Branch }
 import /site/src/wood/color { rgb }
 import /site/src/wood/grain { bark_thickness }
 import /site/src/wood/pictures { slice_reach }
-import /site/src/wood/point { Point, toward }
+import /site/src/wood/point { Point }
 import /site/src/wood/shape { log_length }
 import /site/src/wood/species { Species }
 import /site/src/wood/tree { outline, turn_of }
-import ./pen { Pen, chalk_white, fill, fresh_pen, stroke, trace_circle, trace_line, trace_polygon }
+import ./pen {
+  Pen, chalk_white, fill, fresh_pen, stroke, trace_circle, trace_cone, trace_line, trace_polygon,
+}
 
 // The canvas shows this many centimeters each way.
 pub const end_span = 100.0
@@ -73,14 +74,6 @@ pub fn paint_knot_shadows(pen: Pen, branches: [Branch]) {
     )
     fill(pen, if branch.is_dead { "rgb(10 5 0 / 0.42)" } else { "rgb(95 35 0 / 0.26)" })
   }
-}
-
-pub fn trace_cone(pen: Pen, start: Point, start_radius: F64, tip: Point, tip_radius: F64) {
-  angle = (tip - start).angle()
-  pen.begin_path()
-  pen.arc(start.x, start.y, start_radius, angle + pi / 2.0, angle - pi / 2.0)
-  pen.arc(tip.x, tip.y, tip_radius, angle - pi / 2.0, angle + pi / 2.0)
-  pen.close_path()
 }
 
 // A board that stays inside this line runs the whole length of the log.

@@ -1,6 +1,6 @@
 // What all the drawings share.
 import browser
-import math { tau }
+import math { pi, tau }
 import /site/src/wood/pictures { Picture }
 import /site/src/wood/point { Point }
 
@@ -43,6 +43,14 @@ pub fn trace_polygon(pen: Pen, corners: [Point]) {
 pub fn trace_circle(pen: Pen, middle: Point, radius: F64) {
   pen.begin_path()
   pen.arc(middle.x, middle.y, radius, 0, tau)
+}
+
+pub fn trace_cone(pen: Pen, start: Point, start_radius: F64, tip: Point, tip_radius: F64) {
+  angle = (tip - start).angle()
+  pen.begin_path()
+  pen.arc(start.x, start.y, start_radius, angle + pi / 2.0, angle - pi / 2.0)
+  pen.arc(tip.x, tip.y, tip_radius, angle - pi / 2.0, angle + pi / 2.0)
+  pen.close_path()
 }
 
 pub fn fill(pen: Pen, color: Str) {

@@ -1,8 +1,8 @@
 // What comes out of the log where a board is chalked.
-import ./bark { Bark, mm_per_cm }
+import ./bark { Bark }
 import ./board { Board }
 import ./grades { Grade, deserved_grade, grade_for }
-import ./knots { Knot }
+import ./knots { Ball, Knot }
 import ./prices { firewood_under, price_of }
 import ./runs { Run }
 
@@ -31,10 +31,10 @@ pub fn Piece.is_firewood(self) -> Bool { @run.length() < firewood_under }
 
 pub fn Piece.cubic_cm(self) -> Int { @board.width * @board.height * @run.length() }
 
-// How far from the butt one of its knots crosses it, in centimeters.
-pub fn Piece.depth_of(self, knot: Knot) -> Int {
+// The ball that's halfway through the piece, for one of its own knots.
+pub fn Piece.crossing_of(self, knot: Knot) -> Ball {
   inside = knot.balls.filter(ball => ball.meets(@board, @run))
-  (inside[inside.size / 2].z / mm_per_cm).clamp(@run.start, @run.end)
+  inside[inside.size / 2]
 }
 
 pub fn total_dollars(pieces: [Piece]) -> Int { pieces.sum(piece => piece.dollars) }

@@ -1,4 +1,3 @@
-import ./knots { Ball }
 import ./samples { square_bark }
 
 fn knot_at(z: Int, is_dead: Bool = false) -> Knot {

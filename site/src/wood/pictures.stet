@@ -1,4 +1,5 @@
 // Cuts through the grain, as pixels.
+import /site/src/rules/board { Board }
 import /site/src/rules/lumber { Piece }
 import ./color { Color }
 import ./grain { Grain }
@@ -47,13 +48,13 @@ pub fn slice_picture(grain: Grain, z: F64, size: Size) -> Picture {
   picture
 }
 
-pub type Face = top | bottom | left | right
+pub type Face = top | right | bottom | left
 
-// The two corners of the piece's end that a face runs back from. They go clockwise, so that the
+// The two corners of the board's end that a face runs back from. They go clockwise, so that the
 // face is seen from outside, with the butt on the left, and the first corner is along its top.
-pub fn face_edge(piece: Piece, face: Face) -> (Point, Point) {
-  (left, right) = (F64(piece.board.left), F64(piece.board.right()))
-  (top, bottom) = (F64(piece.board.top), F64(piece.board.bottom()))
+pub fn face_edge(board: Board, face: Face) -> (Point, Point) {
+  (left, right) = (F64(board.left), F64(board.right()))
+  (top, bottom) = (F64(board.top), F64(board.bottom()))
   match face {
     :top => (Point { x: left, y: top }, Point { x: right, y: top })
     :right => (Point { x: right, y: top }, Point { x: right, y: bottom })
@@ -64,7 +65,7 @@ pub fn face_edge(piece: Piece, face: Face) -> (Point, Point) {
 
 // One face of a piece that was sawn from the log while it was rolled by `roll` degrees.
 pub fn face_picture(grain: Grain, roll: Int, piece: Piece, face: Face) -> Picture {
-  (first, second) = face_edge(piece, face)
+  (first, second) = face_edge(piece.board, face)
   (from, to) = (first.turned(turn_of(-roll)), second.turned(turn_of(-roll)))
   length = F64(piece.run.length())
   width = max(1, whole(length * face_pixels_along))

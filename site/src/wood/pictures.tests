@@ -1,5 +1,4 @@
 import random
-import /site/src/rules/board { Board }
 import ./tree { Tree, outline }
 
 fn Picture.red(self, column: Int, row: Int) -> Int { @bytes[(row * @width + column) * 4] }
@@ -60,7 +59,7 @@ test "no knot shows on a Clear board, and a knot that's counted does show in the
       for z in piece.run.start..=piece.run.end {
         layer = grain.layer(F64(z))
         for face in Face.all {
-          (from, to) = face_edge(piece, face)
+          (from, to) = face_edge(piece.board, face)
           for step in 0..20 {
             expect not layer.shows_knot((from + (to - from) * (F64(step) / 20.0)).turned(unroll))
           }
