@@ -46,12 +46,11 @@ pub fn paint_dial(pen: Pen, roll: Int) {
 
 // The part of the trunk that's farther off than `depth`, which shows wherever it bends outward.
 pub fn paint_trunk_behind(pen: Pen, bark: Bark, species: Species, depth: Int) {
-  for far in reverse depth..log_length by 8 {
-    light = 0.95 - 0.75 * F64(far - depth) / F64(log_length)
-    color = (rgb(species.bark) * light).css()
-    trace_polygon(pen, outline(bark, far))
-    fill(pen, color)
-    stroke(pen, color, 1.4 * bark_thickness)
+  for far in reverse depth..log_length by 12 {
+    light = 1.15 - 0.8 * F64(far - depth) / F64(log_length)
+    wood = outline(bark, far)
+    trace_polygon(pen, wood.map(corner => corner * (1.0 + 0.7 * bark_thickness / corner.length())))
+    fill(pen, (rgb(species.bark) * light).css())
   }
 }
 

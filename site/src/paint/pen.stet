@@ -18,7 +18,6 @@ pub fn fresh_pen(canvas: HTMLCanvasElement, span: F64) -> Pen? {
   pen.line_join = :round
   pen.text_align = :center
   pen.text_baseline = :middle
-  pen.image_smoothing_quality = :high
   pen
 }
 
