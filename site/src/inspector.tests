@@ -8,10 +8,10 @@ test "the board that's picked is described in words" {
   chalk_four_boards(tab)
   for (label, words) in [
     ("Board 1, Beam 22 × 18", "It runs the whole length, with 8 sound and 3 dead knots."),
-    ("Board 2, Plank 12 × 4", "It runs the whole length, with no knots."),
+    ("Board 2, Plank 12 × 4", "It stays inside the bark from 0 to 277 cm, with no knots."),
     (
       "Board 3, Wide plank 26 × 4",
-      "It stays inside the bark from 0 to 191 cm, with 1 dead knot. Under 250 cm is half price.",
+      "It stays inside the bark from 0 to 201 cm, with 1 dead knot. Under 250 cm is half price.",
     ),
   ] {
     tab.click(label)

@@ -14,12 +14,12 @@ fn color_on(tab: BrowserTab, place: Point3) -> TestColor {
   tab.color_at(css("#long"), x, y)
 }
 
-// This plank is Select, which is blue, and the tally's test has it meeting the bark at 191 cm.
+// This plank is Select, which is blue, and the tally's test has it meeting the bark at 201 cm.
 test "the picked board has its grade's color up to the bark, and is red from there on" {
   tab = open_tab("/")
   drag_on_end(tab, (-13.0, 14.0), (13.0, 18.0))
-  kept = color_on(tab, Point3 { y: 14.0, z: 180.0 })
-  lost = color_on(tab, Point3 { y: 14.0, z: 202.0 })
+  kept = color_on(tab, Point3 { y: 14.0, z: 190.0 })
+  lost = color_on(tab, Point3 { y: 14.0, z: 212.0 })
   expect kept.b > kept.r + 60 and lost.r > lost.b + 60
 }
 

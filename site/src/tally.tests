@@ -3,16 +3,16 @@ import ./sawyer { chalk_four_boards, drag_on_end }
 
 with test_tabs
 
-// The prices are worked out by hand. The beam is 0.1584 m³ at $550, the plank 0.0192 m³ at $1,500,
-// and the two short ones 0.0199 and 0.0153 m³ at half of $1,400.
+// The prices are worked out by hand. The beam is 0.1584 m³ at $550, the plank 0.0133 m³ at $1,500,
+// and the two short ones 0.0209 and 0.0142 m³ at half of $1,400.
 test "the tally gives each board's length, grade and price, and adds them up" {
   tab = open_tab("/")
   expect tab.texts(css("#total")) == ["$0"] and tab.has_text(css(".tally"), "No boards yet.")
   chalk_four_boards(tab)
-  expect tab.texts(css(".usable")) == ["400 cm", "400 cm", "191 cm", "147 cm"]
+  expect tab.texts(css(".usable")) == ["400 cm", "277 cm", "201 cm", "137 cm"]
   expect tab.texts(css(".tally .grade")) == ["Rustic", "Clear", "Select", "Select"]
-  expect tab.texts(css(".tally td:last-child")) == ["$87", "$28", "$13", "$10"]
-  expect tab.texts(css("#total")) == ["$138"]
+  expect tab.texts(css(".tally td:last-child")) == ["$87", "$19", "$14", "$9"]
+  expect tab.texts(css("#total")) == ["$129"]
 
   // All 11 branches start in the beam, and each short plank crosses one of them.
   expect tab.count(css(".run-bar circle")) == 13 and tab.count(css(".run-bar .dead")) == 4
@@ -22,7 +22,7 @@ test "rolling the log grades the boards again" {
   tab = open_tab("/")
   drag_on_end(tab, (-4.0, 30.0), (4.0, 34.0))
   expect tab.texts(css(".tally .grade")) == ["Firewood"] and tab.texts(css("#total")) == ["$0"]
-  drag_on_end(tab, (0.0, 32.0), (0.0, 24.0))
+  drag_on_end(tab, (0.0, 32.0), (0.0, 21.0))
   expect tab.texts(css(".usable")) != ["400 cm"]
   tab.type("Roll", "180")
   expect tab.texts(css(".usable")) == ["400 cm"]

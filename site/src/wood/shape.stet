@@ -37,8 +37,8 @@ pub fn Shape.new(edit rng: Rng) -> Shape {
   Shape {
     butt_radius: between(edit rng, 33.0, 35.0),
     top_radius: between(edit rng, 26.0, 29.0),
-    bow: toward(lean) * between(edit rng, 7.5, 10.5),
-    snake: toward(lean + pi / 2.0) * between(edit rng, 2.5, 5.0),
+    bow: toward(lean) * between(edit rng, 10.5, 13.0),
+    snake: toward(lean + pi / 2.0) * between(edit rng, 4.0, 6.5),
     lobes,
     pith_offset: toward(lean + between(edit rng, -1.0, 1.0)) * between(edit rng, 2.0, 5.0),
   }
@@ -46,7 +46,7 @@ pub fn Shape.new(edit rng: Rng) -> Shape {
 
 pub fn Shape.middle(self, z: F64) -> Point {
   share = z / F64(log_length)
-  @bow * (pi * share).sin() + @snake * (tau * share).sin()
+  @bow * ((pi * share).sin() - 0.45 * share) + @snake * (tau * share).sin()
 }
 
 // The first year's stem, which the rings grew around.

@@ -1,4 +1,5 @@
 import /site/src/rules/board { Board, saw_reach }
+import /site/src/rules/lumber { Piece }
 
 // Whether a point is on the inner side of each edge, by at least `margin` centimeters.
 fn is_within(polygon: [Point], point: Point, margin: F64) -> Bool {
@@ -57,6 +58,61 @@ test "rolling a quarter turn clockwise takes the bark and the knots along togeth
       was = before.cut(Board { left, top, width: 12, height: 4 })
       now = after.cut(Board { left: -top - 4, top: left, width: 4, height: 12 })
       expect (now.run, now.knots.size, now.grade) == (was.run, was.knots.size, was.grade)
+    }
+  }
+}
+
+// The model works on the smooth tree as it grew, with no slices, sides or balls. It takes the board
+// to be `margin` centimeters larger all round, so that two runs of it bracket the true answer.
+fn modeled_length(tree: Tree, roll: Int, board: Board, margin: F64) -> Int {
+  corners = [F64(board.left) - margin, F64(board.right()) + margin].flat_map(x => {
+    [F64(board.top) - margin, F64(board.bottom()) + margin].map(y => Point { x, y })
+  })
+
+  var longest = 0, length = 0
+  for depth in 0..400 {
+    var is_inside = true
+    for degrees in 0..360 by 4 {
+      reach = tree.shape.reach(F64(degrees - roll).to_radians(), F64(depth) + 0.5)
+      direction = toward(F64(degrees).to_radians())
+      if corners.any(corner => corner.dot(direction) > reach) { is_inside = false }
+    }
+
+    length = if is_inside { length + 1 } else { 0 }
+    longest = max(longest, length)
+  }
+
+  longest
+}
+
+fn modeled_knots(tree: Tree, roll: Int, piece: Piece, margin: F64) -> Int {
+  if piece.run.length() == 0 { return 0 }
+  (board, angle) = (piece.board, F64(roll).to_radians())
+  tree.branches.count(branch => List.filled_by(401, i => F64(i) / 400.0).any(share => {
+    grown = branch.middle(share)
+    x = grown.x * angle.cos() - grown.y * angle.sin()
+    y = grown.x * angle.sin() + grown.y * angle.cos()
+    across = x - x.clamp(F64(board.left), F64(board.right()))
+    down = y - y.clamp(F64(board.top), F64(board.bottom()))
+    along = grown.z - grown.z.clamp(F64(piece.run.start), F64(piece.run.end))
+    across.hypot(down).hypot(along) < branch.radius(share) + margin
+  }))
+}
+
+test "lengths and knots are those of the smooth tree, to within two millimeters" {
+  set_time_limit(120s)
+  var rng = random.new(4)
+  for number in 1..=5 {
+    (tree, roll) = (Tree(number), rng.below(360))
+    trunk = tree.rolled(roll)
+    for _ in 0..12 {
+      (left, top) = (rng.between(-32, 16), rng.between(-32, 16))
+      board = Board { left, top, width: rng.between(2, 20), height: rng.between(2, 20) }
+      piece = trunk.cut(board)
+      expect modeled_length(tree, roll, board, 0.2) <= piece.run.length()
+      expect modeled_length(tree, roll, board, -0.2) >= piece.run.length()
+      expect modeled_knots(tree, roll, piece, -0.2) <= piece.knots.size
+      expect modeled_knots(tree, roll, piece, 0.2) >= piece.knots.size
     }
   }
 }
