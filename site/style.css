@@ -167,3 +167,31 @@ canvas { display: block; width: 100%; }
 }
 
 .till strong { font: 700 1.9rem/1 var(--font-heading); color: var(--amber); }
+
+/* The outfeed, where the lumber is laid out. */
+
+.outfeed { width: 100%; max-width: 84rem; margin-inline: auto; padding: 1rem 1.25rem 3rem; }
+
+.lumber > header {
+  display: flex;
+  flex-wrap: wrap;
+  gap: 0.25rem 1rem;
+  align-items: center;
+  margin: 0 0 0.75rem;
+}
+
+.lumber > header :is(h2, p) { margin: 0; }
+.lumber > header p { flex: 1 1 16rem; }
+.lumber ol { display: grid; gap: 0.35rem; margin: 0; padding: 0; list-style: none; }
+
+.lumber li {
+  display: grid;
+  grid-template-columns: 17rem minmax(0, 1fr);
+  gap: 0.25rem 1rem;
+  align-items: center;
+  margin: 0;
+}
+
+.lumber h3 { display: flex; gap: 0.5rem; align-items: center; margin: 0; font-size: 1rem; }
+.lumber h3 .price { margin-inline-start: auto; color: var(--amber); }
+.lumber li p { margin: 0.25rem 0 0; font-size: 0.82rem; color: var(--muted-foreground); }

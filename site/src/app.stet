@@ -1,4 +1,5 @@
 import icons { Icon }
+import widgets/dialog
 import widgets/toasts
 import widgets/tooltips
 import ./edits
@@ -7,6 +8,7 @@ import ./inspector { Inspector }
 import ./keys
 import ./long_view { LongView }
 import ./mill
+import ./outfeed { Outfeed }
 import ./rack { Rack }
 import ./rules/lumber { total_dollars }
 import ./tally { Tally }
@@ -16,9 +18,10 @@ view Page() {
   <div class="mill dark" on.keydown={keys.press(event)}>
     <header>
       <h1>"Boards from a Crooked Log"</h1>
-      <PlanButtons/>
+      if not mill.is_sawn { <PlanButtons/> }
     </header>
-    <Bench/>
+    if mill.is_sawn { <Outfeed key={mill.number}/> } else { <Bench/> }
+    <dialog.ConfirmDialog/>
     <toasts.ToastList/>
     <tooltips.Tooltips/>
   </div>
@@ -38,6 +41,15 @@ view PlanButtons() {
   </div>
 }
 
+fn saw() {
+  boards = mill.pieces.size.with_noun("board", "boards")
+  detail =
+    "You get one try. It will be cut into {boards}, worth {money(total_dollars(mill.pieces))}."
+  if await dialog.confirm("Saw the log?", detail: detail, accept: "Saw it", decline: "Not yet") {
+    mill.saw()
+  }
+}
+
 view Bench() {
   <main class="bench">
     <Rack/>
@@ -48,6 +60,9 @@ view Bench() {
       <Tally/>
       <footer class="till">
         <p><strong id="total">{money(total_dollars(mill.pieces))}</strong></p>
+        <button class="primary" disabled={mill.pieces.is_empty()} on.click={await saw()}>
+          "Saw the log"
+        </button>
       </footer>
     </div>
   </main>

@@ -44,6 +44,7 @@ live usable = commands.filter(command => {
 })
 
 pub fn press(event: KeyEvent) {
+  if mill.is_sawn { return }
   key = @listener.press(event, @usable) else return
 
   // A key in the middle of a drag only calls the drag off.

@@ -31,6 +31,7 @@ var draft: Setup? = none
 
 live job = @saved.value.job(@number)
 pub live setup = @draft else @job.setup
+pub live is_sawn = @job.is_sawn
 pub live roll = @setup.roll
 pub live can_undo = @history.can_undo()
 pub live can_redo = @history.can_redo()
@@ -78,6 +79,12 @@ pub fn go_forward() {
 fn restore(restored: Setup) {
   if restored.plan.boards.size != @job.setup.plan.boards.size { @selected = none }
   save(restored)
+}
+
+pub fn saw() {
+  log = @number
+  @saved.change(it => it.saw(log))
+  start_afresh()
 }
 
 fn start_afresh() {

@@ -1,6 +1,6 @@
 // What page tests do to the log. Places are in centimeters from the middle of the butt.
 import json
-import test_tabs { BrowserTab, css, open_blank_tab }
+import test_tabs { BrowserTab, css, open_blank_tab, wait }
 import ./rules/board { Board }
 import ./rules/plan { Plan }
 import ./rules/yard { Setup, Yard }
@@ -70,3 +70,9 @@ pub const full_plan: List<(Int, Int, Int, Int)> = [
   (-15, 14, 22, 4),
   (-12, 19, 18, 5),
 ]
+
+pub fn saw_it(tab: BrowserTab) {
+  tab.click("Saw the log")
+  tab.click("Saw it")
+  wait(1s)
+}

@@ -81,3 +81,20 @@ pub fn face_picture(grain: Grain, roll: Int, piece: Piece, face: Face) -> Pictur
 
   picture
 }
+
+// The end of the piece that was nearer the butt.
+pub fn end_picture(grain: Grain, roll: Int, piece: Piece) -> Picture {
+  board = piece.board
+  var picture = Picture(board.width * face_pixels_across, board.height * face_pixels_across)
+  (layer, unroll) = (grain.layer(F64(piece.run.start) + 0.5), turn_of(-roll))
+  corner = Point { x: F64(board.left), y: F64(board.top) }
+  for row in 0..picture.height {
+    for column in 0..picture.width {
+      offset = Point { x: F64(column) + 0.5, y: F64(row) + 0.5 } / F64(face_pixels_across)
+      color = grain.color_at(layer, (corner + offset).turned(unroll)) else continue
+      picture.set(column, row, color)
+    }
+  }
+
+  picture
+}
