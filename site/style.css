@@ -31,7 +31,8 @@
 }
 
 h1 { margin: 0 auto 0 0; font-size: 1.5rem; color: #f6e3c3; }
-.plan-buttons { display: flex; }
+.plan-buttons, .log-picker { display: flex; gap: 0.25rem; align-items: center; }
+.log-picker input { width: 3.6rem; text-align: center; }
 canvas { display: block; width: 100%; }
 
 /* The bench, where the log is marked out. */
@@ -166,11 +167,41 @@ canvas { display: block; width: 100%; }
   border-top: 1px solid var(--line);
 }
 
-.till strong { font: 700 1.9rem/1 var(--font-heading); color: var(--amber); }
+#total { font: 700 1.9rem/1 var(--font-heading); color: var(--amber); }
+
+.standing { margin-inline-end: auto; line-height: 1.3; }
+.standing p { margin: 0; }
+.standing small { color: var(--muted-foreground); }
+.stars { margin-inline-start: 0.4rem; color: var(--amber); white-space: nowrap; }
+.stars span { color: #574838; }
 
 /* The outfeed, where the lumber is laid out. */
 
 .outfeed { width: 100%; max-width: 84rem; margin-inline: auto; padding: 1rem 1.25rem 3rem; }
+
+.sawing {
+  display: grid;
+  grid-template-columns: minmax(0, 1fr) 17rem;
+  gap: 1.5rem;
+  align-items: center;
+  margin-bottom: 1rem;
+}
+
+.receipt {
+  display: grid;
+  gap: 0.7rem;
+  padding: 1.25rem;
+  border: 1px solid var(--line);
+  border-radius: 0.75rem;
+  background: var(--panel);
+}
+
+.receipt h2 { margin: 0; font-size: 1.1rem; outline: none; }
+.receipt #total { font-size: 3.4rem; }
+.receipt dl { display: flex; justify-content: space-between; margin: 0; }
+.receipt dl div { display: block; }
+.receipt dt { font-size: 0.8rem; color: var(--muted-foreground); }
+.receipt dd { margin: 0; font-size: 1.2rem; font-weight: 600; }
 
 .lumber > header {
   display: flex;

@@ -6,19 +6,20 @@ import ./edits
 import ./end_view { EndView }
 import ./inspector { Inspector }
 import ./keys
+import ./log_picker { LogPicker }
 import ./long_view { LongView }
 import ./mill
 import ./outfeed { Outfeed }
 import ./rack { Rack }
-import ./rules/lumber { total_dollars }
 import ./tally { Tally }
-import ./words { money }
+import ./till { Till }
 
 view Page() {
   <div class="mill dark" on.keydown={keys.press(event)}>
     <header>
       <h1>"Boards from a Crooked Log"</h1>
       if not mill.is_sawn { <PlanButtons/> }
+      <LogPicker/>
     </header>
     if mill.is_sawn { <Outfeed key={mill.number}/> } else { <Bench/> }
     <dialog.ConfirmDialog/>
@@ -41,15 +42,6 @@ view PlanButtons() {
   </div>
 }
 
-fn saw() {
-  boards = mill.pieces.size.with_noun("board", "boards")
-  detail =
-    "You get one try. It will be cut into {boards}, worth {money(total_dollars(mill.pieces))}."
-  if await dialog.confirm("Saw the log?", detail: detail, accept: "Saw it", decline: "Not yet") {
-    mill.saw()
-  }
-}
-
 view Bench() {
   <main class="bench">
     <Rack/>
@@ -58,12 +50,7 @@ view Bench() {
       <LongView/>
       <Inspector/>
       <Tally/>
-      <footer class="till">
-        <p><strong id="total">{money(total_dollars(mill.pieces))}</strong></p>
-        <button class="primary" disabled={mill.pieces.is_empty()} on.click={await saw()}>
-          "Saw the log"
-        </button>
-      </footer>
+      <Till/>
     </div>
   </main>
 }

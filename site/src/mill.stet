@@ -2,6 +2,7 @@
 import storage
 import extra/undo
 import ./grips { Grip }
+import ./rules/lumber { total_dollars }
 import ./rules/yard { Degrees, LogNumber, Setup, Yard }
 import ./wood/grain { Grain }
 import ./wood/point { Point }
@@ -17,7 +18,9 @@ pub data Drag { grip: Grip, pointer: Int, from: Point, has_moved: Bool = false }
 live saved = storage.slot("yard", Yard(), on.outside_change: start_afresh())
 var history = undo.History<Setup>.new()
 
-pub var number: LogNumber = 1
+// Each tab has its own log, and a new one starts where the sawyer left off.
+live last_opened = storage.slot<LogNumber>("log", 1)
+pub var number: LogNumber = @last_opened.value
 
 // How far from the butt the end view looks, in centimeters.
 pub var depth = 0
@@ -42,7 +45,17 @@ pub live grain = Grain(@tree)
 pub live trunk = @tree.rolled(@roll)
 pub live branches = @tree.branches.map(branch => branch.turned(turn_of(@roll)))
 pub live pieces = @setup.plan.boards.map(board => @trunk.cut(board))
+pub live dollars = total_dollars(@pieces)
 pub live selected_piece = if @selected is some(index) { @pieces.get(index) } else { none }
+
+pub fn open(log: LogNumber) {
+  @number = log
+  @last_opened.set(log)
+  @depth = 0
+  start_afresh()
+}
+
+pub fn pull_another() { open(@saved.value.next_unsawn(@number)) }
 
 pub fn look_at(centimeters: Int) { @depth = centimeters.clamp(0, log_length - 1) }
 

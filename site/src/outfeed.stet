@@ -1,6 +1,32 @@
 // What's shown once the log has been sawn.
 import ./lumber_list { LumberList }
+import ./mill
+import ./till { Standing }
+import ./wood/point { whole }
+import ./words { money }
+
+live lumber = mill.pieces.filter(piece => not piece.is_firewood())
+
+live percent_used =
+  whole(100.0 * F64(@lumber.sum(piece => piece.cubic_cm())) / mill.tree.cubic_cm())
 
 pub view Outfeed() {
-  <main class="outfeed"><LumberList/></main>
+  <main class="outfeed">
+    <div class="sawing"><Receipt/></div>
+    <LumberList/>
+  </main>
+}
+
+view Receipt() {
+  <section class="receipt" aria-label="What the log fetched">
+    <h2 tabindex="-1" autofocus>"Your {mill.species.label.lower_ascii()} fetched"</h2>
+    <strong id="total">{money(mill.dollars)}</strong>
+    <Standing/>
+    <dl>
+      <div><dt>"Boards"</dt><dd>{@lumber.size}</dd></div>
+      <div><dt>"Clear"</dt><dd>{@lumber.count(piece => piece.grade == :clear)}</dd></div>
+      <div><dt>"Of the log"</dt><dd>"{@percent_used}%"</dd></div>
+    </dl>
+    <button class="primary" on.click={mill.pull_another()}>"Pull another log"</button>
+  </section>
 }

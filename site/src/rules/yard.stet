@@ -21,6 +21,16 @@ pub fn Yard.new() -> Yard { Yard { jobs: Map() } }
 
 pub fn Yard.job(self, number: Int) -> Job { @jobs.get(number) else Job {} }
 
+// After the last log, this goes round to the first.
+pub fn Yard.next_unsawn(self, after: LogNumber) -> LogNumber {
+  for step in 0..last_number {
+    number = (after + step) % last_number + 1
+    if not @job(number).is_sawn { return number }
+  }
+
+  after
+}
+
 spec fn keeps_sawn_logs(before: Yard, after: Yard) -> Bool {
   every number, job in before.jobs { not job.is_sawn or after.jobs.get(number) == job }
 }

@@ -12,5 +12,6 @@ test "a log can be set up again and again until it's sawn, and never after" {
   yard.set_up(2, Setup { roll: 5 })
   expect yard.job(1) == Job { setup: Setup { roll: 30, plan }, is_sawn: true }
   expect yard.job(2) == Job { setup: Setup { roll: 5 } }
+  expect yard.next_unsawn(1) == 2 and yard.next_unsawn(last_number) == 2
   expect json.try_decode<Yard>(json.encode(yard)) == yard
 }

@@ -47,6 +47,22 @@ pub fn Tree.rolled(self, degrees: Int) -> Trunk {
   Trunk { bark: Bark { directions, slices: @slices }, knots }
 }
 
+// All the wood inside the bark.
+pub fn Tree.cubic_cm(self) -> F64 {
+  bark = @rolled(0).bark
+  math.sum(List.filled_by(log_length, depth => area(outline(bark, depth))))
+}
+
+fn area(polygon: [Point]) -> F64 {
+  var twice = 0.0
+  for i, from in polygon {
+    to = polygon[(i + 1) % polygon.size]
+    twice += from.x * to.y - to.x * from.y
+  }
+
+  twice / 2.0
+}
+
 // The corners of a slice. The pictures draw these, so that they show the bark where the rules
 // have it. Corner i is where side i meets the next.
 pub fn outline(bark: Bark, depth: Int) -> List<Point> {

@@ -24,6 +24,9 @@ test "every log is bent, tapered and knotty, and within the saw's reach" {
     bark = tree.rolled(0).bark
     expect tree.shape.middle(200.0).length() > 7.0 and tree.branches.size >= 10
     expect bark.slices[399].reaches.sum() < bark.slices[0].reaches.sum() * 85 / 100
+
+    // These are cylinders with a radius of 29.5 and 32.5 cm.
+    expect 1_090_000.0 < tree.cubic_cm() < 1_330_000.0
     for depth in 0..log_length by 10 {
       expect outline(bark, depth).all(corner => corner.length() < F64(saw_reach))
     }
