@@ -187,8 +187,22 @@ canvas { display: block; width: 100%; }
   margin-bottom: 1rem;
 }
 
+.sawing.running { grid-template-columns: minmax(0, 1fr) 0rem; padding-top: 5vh; }
+.sawing .skip { grid-column: 1; justify-self: center; }
+
+@media (prefers-reduced-motion: no-preference) {
+  .sawing { transition: grid-template-columns 0.5s, padding 0.5s; }
+  .receipt, .lumber { animation: arrive 0.6s 0.4s ease-out backwards; }
+}
+
+@keyframes arrive {
+  from { opacity: 0; translate: 0 1rem; }
+}
+
 .receipt {
   display: grid;
+  justify-self: end;
+  width: 17rem;
   gap: 0.7rem;
   padding: 1.25rem;
   border: 1px solid var(--line);

@@ -16,7 +16,7 @@ import ./till { Till }
 
 view Page() {
   <div class="mill dark" on.keydown={keys.press(event)}>
-    <header>
+    <header id="top">
       <h1>"Boards from a Crooked Log"</h1>
       if not mill.is_sawn { <PlanButtons/> }
       <LogPicker/>

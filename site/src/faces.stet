@@ -2,12 +2,10 @@
 import browser
 import worker
 import ./mill
+import ./paint/frame_saw { Faces }
 import ./paint/pen { image_of }
 import ./rules/lumber { Piece }
 import ./wood/pictures { Face, end_picture, face_picture }
-
-// The three sides of a board that can be seen as it leaves the saw.
-pub data Faces { top: OffscreenCanvas, right: OffscreenCanvas, end: OffscreenCanvas }
 
 // These are in the order of the plan, and the later ones are missing until they're ready.
 pub var ready: List<Faces> = []

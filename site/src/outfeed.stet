@@ -1,6 +1,7 @@
 // What's shown once the log has been sawn.
 import ./lumber_list { LumberList }
 import ./mill
+import ./sawing { SawingView }
 import ./till { Standing }
 import ./wood/point { whole }
 import ./words { money }
@@ -12,8 +13,15 @@ live percent_used =
 
 pub view Outfeed() {
   <main class="outfeed">
-    <div class="sawing"><Receipt/></div>
-    <LumberList/>
+    <div class="sawing" class.running={sawing.is_running}>
+      <SawingView/>
+      if sawing.is_running {
+        <button class="skip" autofocus on.click={sawing.skip()}>"Skip to the lumber"</button>
+      } else {
+        <Receipt/>
+      }
+    </div>
+    if not sawing.is_running { <LumberList/> }
   </main>
 }
 

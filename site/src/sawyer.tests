@@ -74,5 +74,6 @@ pub const full_plan: List<(Int, Int, Int, Int)> = [
 pub fn saw_it(tab: BrowserTab) {
   tab.click("Saw the log")
   tab.click("Saw it")
+  tab.click("Skip to the lumber")
   wait(1s)
 }

@@ -2,6 +2,7 @@
 import widgets/dialog
 import ./mill
 import ./rules/ranks { Rank, next_rank, rank_for }
+import ./sawing
 import ./words { money }
 
 pub view Till() {
@@ -19,6 +20,8 @@ fn saw() {
   detail = "You get one try. It will be cut into {boards}, worth {money(mill.dollars)}."
   if await dialog.confirm("Saw the log?", detail: detail, accept: "Saw it", decline: "Not yet") {
     mill.saw()
+    sawing.start()
+    Window.scroll_to("top")
   }
 }
 

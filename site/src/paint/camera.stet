@@ -45,10 +45,11 @@ pub fn drape(
 }
 
 // The positions of the boards, in an order that paints each after all those that it covers.
-pub fn far_to_near(boards: [Board]) -> List<Int> {
+// `spread` is how far they've drifted apart, as a share of each one's distance from the middle.
+pub fn far_to_near(boards: [Board], spread: F64 = 0.0) -> List<Int> {
   var waiting = List.filled_by(boards.size, i => i), order = List<Int>()
   while not waiting.is_empty() {
-    next = waiting.find_where(i => not waiting.any(j => covers(boards[i], boards[j])))
+    next = waiting.find_where(i => not waiting.any(j => covers(boards[i], boards[j], spread)))
       else panic("rectangles that don't overlap can't cover each other in a circle")
     order.push(waiting.remove(next))
   }
@@ -56,15 +57,17 @@ pub fn far_to_near(boards: [Board]) -> List<Int> {
   order
 }
 
-fn covers(near: Board, far: Board) -> Bool {
-  ((near_top, near_bottom), (far_top, far_bottom)) = (height_seen(near), height_seen(far))
+fn covers(near: Board, far: Board, spread: F64) -> Bool {
+  ((near_top, near_bottom), (far_top, far_bottom)) =
+    (height_seen(near, spread), height_seen(far, spread))
   is_in_line = near_top < far_bottom and far_top < near_bottom
   is_in_line and (near.left >= far.right() or near.bottom() <= far.top)
 }
 
 // Where a board begins and ends, measured square to the line of sight.
-fn height_seen(board: Board) -> (F64, F64) {
+fn height_seen(board: Board, spread: F64) -> (F64, F64) {
   top = eyeward.x * F64(board.top) - eyeward.y * F64(board.left)
   bottom = eyeward.x * F64(board.bottom()) - eyeward.y * F64(board.right())
-  (top, bottom)
+  drift = spread * (top + bottom) / 2.0
+  (top + drift, bottom + drift)
 }

@@ -17,6 +17,8 @@ test "every crowded plan has an order" {
       plan.add(Board { left, top, width: rng.between(2, 20), height: rng.between(2, 20) })
     }
 
-    expect far_to_near(plan.boards).sorted() == List.filled_by(plan.boards.size, i => i)
+    for spread in [0.0, rng.float()] {
+      expect far_to_near(plan.boards, spread).sorted() == List.filled_by(plan.boards.size, i => i)
+    }
   }
 }

@@ -26,16 +26,23 @@ pub fn hoops_from(bark: Bark, depth: Int) -> List<Hoop> {
   hoops
 }
 
+fn outward(from: Point3, to: Point3) -> Point {
+  edge = (to - from).across()
+  Point { x: edge.y, y: -edge.x } / edge.length()
+}
+
+// Whether the side between two corners of a hoop is on the near half of the trunk.
+pub fn faces_eye(from: Point3, to: Point3) -> Bool { outward(from, to).dot(eyeward) > 0.0 }
+
 // Paints the half of the trunk that faces the eye, or else the half that's behind, as one long
 // stave for each side of its outline.
 pub fn paint_staves(pen: Pen, hoops: [Hoop], color: Color, is_near: Bool, opacity: F64 = 1.0) {
   corner_count = hoops[0].size
   for corner in 0..corner_count {
     next = (corner + 1) % corner_count
-    edge = (hoops[0][next] - hoops[0][corner]).across()
-    outward = Point { x: edge.y, y: -edge.x } / edge.length()
-    if (outward.dot(eyeward) > 0.0) != is_near { continue }
-    light = 0.85 + 0.5 * outward.dot(sunward) * (if is_near { 1.0 } else { -1.0 })
+    (from, to) = (hoops[0][corner], hoops[0][next])
+    if faces_eye(from, to) != is_near { continue }
+    light = 0.85 + 0.5 * outward(from, to).dot(sunward) * (if is_near { 1.0 } else { -1.0 })
     there = hoops.map(hoop => project(hoop[corner]))
     back = hoops.map(hoop => project(hoop[next])).reversed()
     trace_polygon(pen, there + back)
@@ -47,9 +54,9 @@ pub fn paint_staves(pen: Pen, hoops: [Hoop], color: Color, is_near: Bool, opacit
 }
 
 // Lays the picture of a slice across the log at `z`.
-pub fn drape_slice(pen: Pen, image: OffscreenCanvas, roll: Int, z: F64, shift: Point = Point {}) {
+pub fn drape_slice(pen: Pen, image: OffscreenCanvas, roll: Int, z: F64) {
   corners = [(-1.0, -1.0), (1.0, -1.0), (-1.0, 1.0)].map(((x, y)) => {
-    (Point { x, y }.turned(turn_of(roll)) * slice_reach + shift).at_depth(z)
+    (Point { x, y }.turned(turn_of(roll)) * slice_reach).at_depth(z)
   })
 
   drape(pen, image, corners[0], corners[1], corners[2])
