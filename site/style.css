@@ -25,13 +25,16 @@
   gap: 0.25rem 0.75rem;
   align-items: center;
   margin: 0;
-  padding: 0.6rem 1.25rem;
+  padding: 0.4rem 1.25rem;
   min-height: 3.6rem;
   border-bottom: 1px solid var(--line);
 }
 
-h1 { margin: 0 auto 0 0; font-size: 1.5rem; color: #f6e3c3; }
+hgroup { margin: 0 auto 0 0; }
+hgroup h1 { margin: 0; font-size: 1.4rem; line-height: 1.1; color: #f6e3c3; }
+hgroup p { margin: 0; font-size: 0.8rem; line-height: 1.2; color: var(--muted-foreground); }
 .plan-buttons, .log-picker { display: flex; gap: 0.25rem; align-items: center; }
+#species { min-width: 4.9rem; text-align: end; }
 .log-picker input { width: 3.6rem; text-align: center; }
 canvas { display: block; width: 100%; }
 
@@ -90,6 +93,7 @@ canvas { display: block; width: 100%; }
 .slider output { text-align: end; font-variant-numeric: tabular-nums; }
 
 .side-panel {
+  container-type: inline-size;
   display: flex;
   flex-direction: column;
   min-height: 0;
@@ -118,6 +122,7 @@ canvas { display: block; width: 100%; }
 
 .tally { flex: 1; min-height: 0; border: 0; border-radius: 0; }
 .tally tr:not(:hover, :has([aria-current=true])) { --row-background: var(--panel); }
+:is(.tally, .help) table { width: 100%; min-width: 0; table-layout: auto; }
 .tally td { height: auto; padding-block: 0.3rem; }
 .tally :is(th, td):first-child { padding-inline-start: 1rem; }
 .tally :is(th, td):last-child { padding-inline-end: 1rem; }
@@ -170,9 +175,9 @@ canvas { display: block; width: 100%; }
 #total { font: 700 1.9rem/1 var(--font-heading); color: var(--amber); }
 
 .standing { margin-inline-end: auto; line-height: 1.3; }
-.standing p { margin: 0; }
+.standing p { display: flex; flex-wrap: wrap; gap: 0 0.4rem; margin: 0; }
 .standing small { color: var(--muted-foreground); }
-.stars { margin-inline-start: 0.4rem; color: var(--amber); white-space: nowrap; }
+.stars { color: var(--amber); white-space: nowrap; }
 .stars span { color: #574838; }
 
 /* The outfeed, where the lumber is laid out. */
@@ -240,3 +245,53 @@ canvas { display: block; width: 100%; }
 .lumber h3 { display: flex; gap: 0.5rem; align-items: center; margin: 0; font-size: 1rem; }
 .lumber h3 .price { margin-inline-start: auto; color: var(--amber); }
 .lumber li p { margin: 0.25rem 0 0; font-size: 0.82rem; color: var(--muted-foreground); }
+
+/* The help. */
+
+.help { width: min(44rem, 100vw - 2rem); max-width: none; }
+.help header { display: flex; align-items: center; justify-content: space-between; }
+.help :is(p, li) { max-width: none; }
+.help .shortcuts { display: grid; grid-template-columns: repeat(auto-fit, minmax(14rem, 1fr)); gap: 0 2rem; }
+
+/* On a phone or an upright tablet, everything goes in one column. */
+
+@media (max-width: 60rem) {
+  .mill > header { justify-content: space-between; padding-inline: 0.75rem; }
+  hgroup { width: 100%; margin-block: 0.25rem; }
+
+  .bench {
+    grid-template-columns: minmax(0, 1fr);
+    gap: 0.6rem;
+    max-width: 42rem;
+    height: auto;
+    padding: 0.6rem 0.75rem;
+  }
+
+  .rack { grid-template-columns: repeat(6, minmax(0, 1fr)); gap: 0.3rem; }
+  .rack button { align-content: space-between; font-size: 0.7rem; }
+  .end-view { width: min(100%, 85dvh); }
+  .side-panel { overflow: clip; }
+  .tally { flex: none; }
+  .till { position: sticky; bottom: 0; z-index: 3; gap: 0.75rem; background: var(--panel); }
+
+  .outfeed { padding-inline: 0.75rem; }
+  .sawing, .sawing.running, .lumber li { grid-template-columns: minmax(0, 1fr); }
+  .receipt { width: 100%; }
+  .lumber ol { gap: 0.9rem; }
+}
+
+@media (max-width: 34rem) {
+  .plan-buttons { order: 1; justify-content: center; width: 100%; }
+  .mill > header > button svg { display: none; }
+  .inspector h2 { width: 100%; }
+}
+
+@container (max-width: 31rem) {
+  .tally table { font-size: 0.8rem; }
+  .tally :is(th, td) { padding-inline: 0.25rem; }
+  .tally :is(th, td):first-child { padding-inline-start: 0.5rem; }
+  .tally :is(th, td):last-child { padding-inline-end: 0.5rem; }
+  .tally th svg { display: none; }
+  .usable { flex-direction: column; gap: 0.15rem; align-items: start; }
+  .run-bar { width: 3.2rem; }
+}

@@ -4,6 +4,7 @@ import widgets/toasts
 import widgets/tooltips
 import ./edits
 import ./end_view { EndView }
+import ./help { HelpButton }
 import ./inspector { Inspector }
 import ./keys
 import ./log_picker { LogPicker }
@@ -17,9 +18,13 @@ import ./till { Till }
 view Page() {
   <div class="mill dark" on.keydown={keys.press(event)}>
     <header id="top">
-      <h1>"Boards from a Crooked Log"</h1>
+      <hgroup>
+        <h1>"Boards from a Crooked Log"</h1>
+        <p>"One fine trunk from the logjam, and one try at it."</p>
+      </hgroup>
       if not mill.is_sawn { <PlanButtons/> }
       <LogPicker/>
+      <HelpButton/>
     </header>
     if mill.is_sawn { <Outfeed key={mill.number}/> } else { <Bench/> }
     <dialog.ConfirmDialog/>

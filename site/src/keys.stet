@@ -22,7 +22,7 @@ pub const commands: List<Command<Key>> = [
   Command { id: :nudge(0, 1), label: "Move down", keys: "down" },
   Command { id: :grow(-1, 0), label: "Narrower", keys: "shift+left" },
   Command { id: :grow(1, 0), label: "Wider", keys: "shift+right" },
-  Command { id: :grow(0, -1), label: "Lower", keys: "shift+up" },
+  Command { id: :grow(0, -1), label: "Less tall", keys: "shift+up" },
   Command { id: :grow(0, 1), label: "Taller", keys: "shift+down" },
   Command { id: :roll(-1), label: "Roll left", keys: "[" },
   Command { id: :roll(1), label: "Roll right", keys: "]" },
@@ -31,7 +31,7 @@ pub const commands: List<Command<Key>> = [
   Command { id: :remove, label: "Remove the board", keys: "delete" },
   Command { id: :remove, label: "Remove the board", keys: "backspace" },
   Command { id: :next, label: "Pick the next board", keys: "n" },
-  Command { id: :let_go, label: "Let go", keys: "escape" },
+  Command { id: :let_go, label: "Put the board down", keys: "escape" },
   Command { id: :undo, label: "Undo", keys: "mod+z" },
   Command { id: :redo, label: "Redo", keys: "mod+shift+z" },
 ]

@@ -22,10 +22,10 @@ live lines = List.filled_by(mill.pieces.size, index => {
 
 pub view Tally() {
   live columns = [
-    column("number", "Board", width: 175),
-    column("length", "Usable length", width: 170),
-    column("grade", "Grade", width: 90),
-    column("dollars", "Price", width: 70, numeric: true),
+    column("number", "Board"),
+    column("length", "Length"),
+    column("grade", "Grade"),
+    column("dollars", "Price", numeric: true),
   ]
 
   live table = data_table.table(@lines, line => "{line.number}", @columns, is_paged: false)

@@ -39,7 +39,7 @@ pub view Standing() {
       if next_rank(mill.dollars) is some(next) {
         "{money(next.dollars - mill.dollars)} short of {next.title}"
       } else {
-        "Nobody on the river does better."
+        "There's no higher rank."
       }
     </small>
   </div>

@@ -1,0 +1,45 @@
+import test_tabs { css, open_blank_tab, open_tab }
+import ./sawyer { full_plan, open_with, saved_boards, saw_it }
+
+with test_tabs
+
+test "the help gives the prices, and keys that are pressed in it don't reach the log" {
+  tab = open_with([(0, 0, 20, 4)])
+  tab.press("n")
+  tab.click("Rules and prices")
+  expect tab.texts(css(".help tbody td:nth-child(3)")) == ["$2,000", "$1,500", "$1,100", "$700"]
+  expect tab.texts(css(".help tbody td:last-child")) == ["$300", "$250", "$550", "$100"]
+  tab.press("delete")
+  tab.press("escape")
+  expect not tab.is_visible("How to saw a log") and saved_boards(tab).size == 1
+}
+
+test "the bench and the lumber both fit a phone" {
+  tab = open_with(full_plan)
+  tab.resize(360, 740)
+  tab.press("n")
+  expect not tab.overflows_horizontally(css("html"))
+    and not tab.overflows_horizontally(css(".tally"))
+  expect not tab.overflows_horizontally(css(".till"))
+  saw_it(tab)
+  expect not tab.overflows_horizontally(css("html"))
+}
+
+test "the page still works if what was saved is damaged, or nothing more can be saved" {
+  tab = open_blank_tab()
+  tab.store(:local, "yard", "\{\"jobs\": 7}")
+  tab.store(:local, "log", "0")
+  tab.set_storage_full(true)
+  tab.visit("/")
+  tab.click("Add Beam 18 × 14")
+  tab.click("Add Plank 18 × 4")
+  saw_it(tab)
+  expect tab.value("Log number") == "1" and tab.count(css(".lumber li")) == 2
+}
+
+test "nothing that's clicked or typed at random makes the page panic" {
+  set_time_limit(240s)
+  tab = open_tab("/")
+  tab.set_reduced_motion(true)
+  tab.run_random_steps(50)
+}
