@@ -7,6 +7,7 @@ import ./mill
 import ./paint/chalk
 import ./paint/log_end
 import ./paint/pen { image_of }
+import ./screen
 import ./wood/pictures { slice_picture }
 import ./wood/point { Point }
 import ./wood/tree { core_outline, outline }
@@ -68,7 +69,7 @@ pub view EndView() {
   var hovered = Grip.drawing
 
   task repaint {
-    restart on mill.setup, mill.selected, @slice_image
+    restart on mill.setup, mill.selected, @slice_image, screen.size
 
     await next_draw()
     paint(document.element("canvas#end"))
@@ -88,8 +89,8 @@ pub view EndView() {
   <section class="end-view" aria-label="The end of the log">
     <canvas
       id="end"
-      width="1200"
-      height="1200"
+      width="100"
+      height="100"
       role="img"
       tabindex="-1"
       aria-label="The end of the log, with {mill.pieces.size.with_noun("board", "boards")} on it"

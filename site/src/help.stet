@@ -1,7 +1,7 @@
 // The rules, the prices and the keys.
-import extra/data_table { column }
 import fields
 import icons { Icon }
+import extra/data_table { column }
 import widgets/dialog
 import widgets/shortcuts
 import ./keys
@@ -53,7 +53,9 @@ pub view HelpButton() {
 }
 
 view Rules() {
-  <p>"Chalk boards on the end of the log, and get all that you can for them. You saw it only once."</p>
+  <p>
+    "Chalk boards on the end of the log, and get all that you can for them. You saw it only once."
+  </p>
   <ul>
     <li><b>"The blade"</b>" takes {blade_width} cm, so boards always keep that far apart."</li>
     <li>
@@ -79,7 +81,8 @@ view PriceList() {
     column("size", "Size", sortable: false),
   ]
 
-  live rates = Grade.all.map(grade => column(grade.name, grade.label, sortable: false, numeric: true))
+  live rates =
+    Grade.all.map(grade => column(grade.name, grade.label, sortable: false, numeric: true))
   live table = data_table.table(Kind.all.map(price_line), line => line.kind, @names + @rates)
 
   <data_table.Table table={@table} label="Prices"/>

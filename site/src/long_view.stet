@@ -6,6 +6,7 @@ import ./mill
 import ./paint/camera
 import ./paint/solids
 import ./paint/xray
+import ./screen
 import ./wood/point { whole }
 
 live hoops = solids.hoops_from(mill.trunk.bark, 0)
@@ -31,7 +32,7 @@ pub view LongView() {
   var is_held = false
 
   task repaint {
-    restart on mill.setup, mill.selected, end_view.slice_image
+    restart on mill.setup, mill.selected, end_view.slice_image, screen.size
 
     await next_draw()
     paint(document.element("canvas#long"))
@@ -46,8 +47,8 @@ pub view LongView() {
   <section class="long-view" aria-label="Inside the log">
     <canvas
       id="long"
-      width="1290"
-      height="480"
+      width="430"
+      height="160"
       role="img"
       aria-label="The log from the side, with the boards and knots inside it"
       on.pointerdown={

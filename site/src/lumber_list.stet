@@ -6,9 +6,8 @@ import ./mill
 import ./paint/laid_out { row_margin, row_span }
 import ./paint/pen { fresh_pen }
 import ./rules/lumber { Piece }
+import ./screen
 import ./words { GradeBadge, knot_words, money, name_of }
-
-const pixels_per_cm = 4
 
 pub view LumberList() {
   var is_turned = false
@@ -31,10 +30,11 @@ pub view LumberList() {
 
 view LaidOut(index: Int, piece: Piece, is_turned: Bool) {
   var canvas: HTMLCanvasElement? = none
+  live height = piece.board.breadth() + row_margin
   live is_ready = index < faces.ready.size
 
   task repaint {
-    restart on is_turned, @is_ready, @canvas
+    restart on is_turned, @is_ready, @canvas, screen.size
 
     seen = faces.ready.get(index) else return
     is_flat = piece.board.width >= piece.board.height
@@ -46,7 +46,7 @@ view LaidOut(index: Int, piece: Piece, is_turned: Bool) {
       seen.right
     }
 
-    pen = fresh_pen(@canvas else return, F64(row_span)) else return
+    pen = fresh_pen(@canvas else return, F64(row_span), F64(@height)) else return
     laid_out.paint_face(pen, piece, image)
     laid_out.paint_end(pen, piece, seen.end, is_turned)
     laid_out.paint_knot_marks(pen, piece)
@@ -62,8 +62,8 @@ view LaidOut(index: Int, piece: Piece, is_turned: Bool) {
       <p><GradeBadge piece={piece}/>" {piece.run.length()} cm, {knot_words(piece)}"</p>
     </div>
     <canvas
-      width={row_span * pixels_per_cm}
-      height={(piece.board.breadth() + row_margin) * pixels_per_cm}
+      width={row_span}
+      height={@height}
       role="img"
       aria-label="The grain of board {index + 1}"
       on.mount={@canvas = element}

@@ -6,6 +6,7 @@ import ./paint/camera
 import ./paint/frame_saw
 import ./paint/pen { Pen, image_of }
 import ./paint/solids
+import ./screen
 import ./wood/color { ramp, rgb }
 import ./wood/pictures { slice_picture }
 import ./wood/point { whole }
@@ -51,8 +52,7 @@ task advance {
 }
 
 fn paint(canvas: HTMLCanvasElement) {
-  pen = camera.long_pen(canvas) else return
-  pen.translate(0, headroom)
+  pen = camera.long_pen(canvas, margin: headroom) else return
   share = ((@seconds - bite_at) / (through_at - bite_at)).clamp(0.0, 1.0)
   depth = whole(share * F64(log_length))
   if depth < log_length { paint_uncut(pen, depth) }
@@ -80,7 +80,7 @@ fn paint_uncut(pen: Pen, depth: Int) {
 
 pub view SawingView() {
   task repaint {
-    restart on @seconds, faces.ready.size
+    restart on @seconds, faces.ready.size, screen.size
 
     await next_draw()
     paint(document.element("canvas#saw"))
@@ -88,8 +88,8 @@ pub view SawingView() {
 
   <canvas
     id="saw"
-    width="1720"
-    height="720"
+    width="430"
+    height="178"
     role="img"
     aria-label={
       if @is_running { "The saw going down the log" } else { "The sawn boards, spread apart" }

@@ -27,6 +27,7 @@ fn saw() {
 
 pub view Standing() {
   rank = rank_for(mill.dollars)
+
   <div class="standing">
     <p>
       <b>{rank.title}</b>

@@ -19,7 +19,12 @@ const origin = Point { x: 40.0, y: 100.0 }
 // The way to the eye, as it looks on the end of the log.
 pub const eyeward = Point { x: 0.96, y: -0.27 }
 
-pub fn long_pen(canvas: HTMLCanvasElement) -> Pen? { fresh_pen(canvas, long_span) }
+// `margin` is how many more centimeters to leave above the log.
+pub fn long_pen(canvas: HTMLCanvasElement, margin: F64 = 0.0) -> Pen? {
+  pen = try fresh_pen(canvas, long_span, 160.0 + margin)
+  pen.translate(0, margin)
+  pen
+}
 
 pub fn project(place: Point3) -> Point {
   origin + across * place.x + down * place.y + along * place.z

@@ -75,7 +75,12 @@ fn paint_blade(pen: Pen, x: F64, z: F64) {
 pub fn paint_sawdust(pen: Pen, z: F64, seconds: F64, color: Color) {
   for speck in 0..260 {
     age = (1.3 * seconds + scatter(speck)).floor_mod(1.0)
-    start = project(Point3 { x: 60.0 * scatter(speck + 300) - 30.0, y: 50.0 * scatter(speck + 600) - 20.0, z })
+    start = project(Point3 {
+      x: 60.0 * scatter(speck + 300) - 30.0,
+      y: 50.0 * scatter(speck + 600) - 20.0,
+      z,
+    })
+
     speed = Point { x: -70.0 * scatter(speck + 900), y: -55.0 * scatter(speck + 1200) }
     at = start + speed * age + Point { y: 85.0 * age * age }
     pen.fill_style = color.css(1.0 - age)

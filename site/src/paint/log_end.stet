@@ -19,7 +19,7 @@ pub const end_span = 100.0
 const dial_radius = 48.2
 
 pub fn end_pen(canvas: HTMLCanvasElement) -> Pen? {
-  pen = try fresh_pen(canvas, end_span)
+  pen = try fresh_pen(canvas, end_span, end_span)
   pen.translate(end_span / 2.0, end_span / 2.0)
   pen
 }
@@ -72,6 +72,7 @@ pub fn paint_knot_shadows(pen: Pen, branches: [Branch]) {
       branch.tip_radius,
     )
     fill(pen, if branch.is_dead { "rgb(10 5 0 / 0.42)" } else { "rgb(95 35 0 / 0.26)" })
+    stroke(pen, "rgb(255 235 200 / 0.4)", 0.14)
   }
 }
 

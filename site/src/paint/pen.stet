@@ -2,22 +2,25 @@
 import browser
 import math { pi, tau }
 import /site/src/wood/pictures { Picture }
-import /site/src/wood/point { Point }
+import /site/src/wood/point { Point, whole }
 
 pub type Pen = CanvasRenderingContext2D
 
 pub const chalk_white = "#fff8e8"
 pub const ink = "#1c1510"
 
-// Wipes the canvas, and scales its pen so that the canvas is `span` units wide.
-pub fn fresh_pen(canvas: HTMLCanvasElement, span: F64) -> Pen? {
+// Wipes the canvas, gives it a pixel for each of the screen's, and scales its pen so that it's
+// `width` by `height` units.
+pub fn fresh_pen(canvas: HTMLCanvasElement, width: F64, height: F64) -> Pen? {
   pen = try canvas.get_context("2d")
-  pen.reset()
-  scale = F64(canvas.width) / span
+  scale = max(1.0, F64(canvas.client_width) * window.device_pixel_ratio) / width
+  canvas.width = whole(width * scale)
+  canvas.height = whole(height * scale)
   pen.scale(scale, scale)
   pen.line_join = :round
   pen.text_align = :center
   pen.text_baseline = :middle
+  pen.image_smoothing_quality = :medium
   pen
 }
 
