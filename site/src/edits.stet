@@ -22,11 +22,13 @@ fn add_near(wish: Wish) {
     commit(plan)
     mill.select(plan.boards.size - 1)
   } else if plan.is_full() {
-    toasts.show("The saw takes at most {max_boards} boards.")
+    complain_of_full_saw()
   } else {
-    toasts.show("There's no room for another board of that size.")
+    complain("There's no room for another board of that size.")
   }
 }
+
+pub fn complain_of_full_saw() { complain("The saw takes at most {max_boards} boards.") }
 
 pub fn duplicate() {
   if mill.selected_piece is some(piece) { add_near(wish_for(piece.board)) }

@@ -1,6 +1,7 @@
 // The end of the log, where the boards are chalked.
 import browser
 import worker
+import ./edits
 import ./grips { Grip, grip_at }
 import ./keys
 import ./mill
@@ -84,6 +85,10 @@ pub view EndView() {
   fn follow(event: PointerEvent) {
     if mill.drag is none { @hovered = grip_under(event) }
     mill.drag_to(event.id, point_on_end(event))
+
+    // A board that's being drawn is picked as soon as it exists.
+    is_drawing_in_vain = mill.drag?.grip == :drawing and mill.selected is none
+    if is_drawing_in_vain and mill.setup.plan.is_full() { edits.complain_of_full_saw() }
   }
 
   <section class="end-view" aria-label="The end of the log">

@@ -72,3 +72,23 @@ test "looking inside shows the slice at that depth, and rolling turns it" {
   wait(1s)
   expect tab.color_at(css("#end"), 50.0 * cm, 12.0 * cm).r < 150
 }
+
+// A Rustic board is purple, which has more blue than green, and the wood has more green than blue.
+test "a board is painted just where it is, in its grade's color" {
+  tab = open_tab("/")
+  drag_on_end(tab, (-14.0, -16.0), (8.0, 2.0))
+  cm = tab.bounding_box(css("#end")).width / 100.0
+  for (x, y, is_board) in [
+    (-13.2, -13.0, true),
+    (-14.8, -13.0, false),
+    (7.2, -2.0, true),
+    (8.8, -2.0, false),
+    (-11.0, -15.2, true),
+    (-11.0, -16.8, false),
+    (-3.0, 1.2, true),
+    (-3.0, 2.8, false),
+  ] {
+    color = tab.color_at(css("#end"), (x + 50.0) * cm, (y + 50.0) * cm)
+    expect (color.b > color.g) == is_board
+  }
+}

@@ -1,5 +1,5 @@
 import test_tabs { css, open_tab }
-import ./sawyer { aim_at, open_with, saved_boards }
+import ./sawyer { aim_at, drag_on_end, open_with, saved_boards }
 
 with test_tabs
 
@@ -31,4 +31,6 @@ test "each click adds a board beside the last, until the saw is full" {
   boards = saved_boards(tab)
   expect boards.size == 40 and (boards[39].1 - boards[38].1).abs() == 5
   expect tab.is_disabled("Add Batten 7 × 4")
+  drag_on_end(tab, (15.0, -20.0), (20.0, -10.0))
+  expect tab.is_visible("The saw takes at most 40 boards.") and saved_boards(tab) == boards
 }

@@ -35,7 +35,7 @@ pub fn paint_overhangs(pen: Pen, pieces: [Piece], core: [Point]) {
     pen.line_to(x + 100, -50)
   }
 
-  stroke(pen, (waste * 0.8).css(), 0.36)
+  stroke(pen, (waste * 0.8).css(), 0.2)
   pen.restore()
 }
 
