@@ -29,8 +29,10 @@ pub spec fn Bark.has_wood_at(self, x: Int, y: Int, depth: Int) -> Bool {
 
 // Whether every point of the board's outline, and every point within it, is wood at that depth.
 pub spec fn Bark.encloses(self, board: Board, depth: Int) -> Bool {
-  every x in board.left * mm_per_cm..=board.right() * mm_per_cm {
-    every y in board.top * mm_per_cm..=board.bottom() * mm_per_cm { @has_wood_at(x, y, depth) }
+  every x in board.left * mm_per_cm..=(board.left + board.width) * mm_per_cm {
+    every y in board.top * mm_per_cm..=(board.top + board.height) * mm_per_cm {
+      @has_wood_at(x, y, depth)
+    }
   }
 }
 
