@@ -35,7 +35,7 @@ The page is written in Stet, whose pages are experimental. It has only been trie
 
 | Rule | Where |
 |-|-|
-| A board's size and place are whole centimeters, and any two boards in a plan are at least the blade's 1 cm apart. A board is only refused if it would break that, or if the plan has 40 already. | board.stet, plan.stet |
+| A board's size and place are whole centimeters, and any two boards in a plan are at least the blade's 1 cm apart. A plan only refuses a board that would break that, or a forty-first. | board.stet, plan.stet |
 | All along a board's usable length, its whole outline and everything within it is inside the bark. No longer stretch of the log is. | bark.stet, runs.stet |
 | A board's knots are exactly those that share a point with it, once it's trimmed to that length. Its grade comes from those alone, and it's Clear just when there are none. | knots.stet, grades.stet, lumber.stet |
 | Of two boards of one size, the longer or the better graded never fetches less, and one under a meter fetches nothing. | prices.stet |

@@ -92,3 +92,16 @@ test "a board is painted just where it is, in its grade's color" {
     expect (color.b > color.g) == is_board
   }
 }
+
+// As it grew, the butt bulges at the upper left, and a dead knot points straight up from the pith.
+test "a quarter roll turns the picture of the butt and the knots' shadows clockwise" {
+  tab = open_tab("/")
+  cm = tab.bounding_box(css("#end")).width / 100.0
+  tab.type("Roll", "90")
+  wait(1s)
+  reds = [(26.0, -28.0), (-26.0, 28.0), (18.0, 2.5), (-18.0, -2.5)].map(((x, y)) => {
+    tab.color_at(css("#end"), (x + 50.0) * cm, (y + 50.0) * cm).r
+  })
+
+  expect reds.map(red => red > 160) == [true, false, false, true]
+}

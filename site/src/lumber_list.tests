@@ -67,3 +67,27 @@ test "a board shows the grain of its top, and of its bottom once it's turned ove
   wait(1s)
   expect mismatch(tab, grain, 5.0, 18.0) < 8.0 and mismatch(tab, grain, -5.0, 14.0) > 16.0
 }
+
+test "a board from a rolled log has the grain of the wood that was rolled into its place" {
+  tab = open_with([(-13, -18, 26, 4)])
+  tab.type("Roll", "180")
+  tab.press("enter")
+  saw_it(tab)
+  expect mismatch(tab, Grain(Tree(1)), 5.0, 18.0) < 8.0
+}
+
+test "a board that runs from 208 to 345 cm is laid out there" {
+  tab = open_with([(-28, -16, 4, 26)])
+  saw_it(tab)
+  expect [205.0, 211.0, 342.0, 348.0].map(z => seen_at(tab, z, 20.0).r > 150.0)
+    == [false, true, true, false]
+}
+
+test "the largest board and the smallest, which both miss the wood, come out as firewood" {
+  tab = open_with([(-48, -48, 60, 60), (46, 46, 2, 2)])
+  saw_it(tab)
+  tab.click("Turn them over")
+  wait(1s)
+  expect tab.texts(css(".lumber li p")) == ["Firewood 0 cm, no knots", "Firewood 0 cm, no knots"]
+  expect tab.texts(css("#total")) == ["$0"] and tab.texts(css("dd")) == ["0", "0", "0%"]
+}

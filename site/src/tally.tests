@@ -13,6 +13,7 @@ test "the tally gives each board's length, grade and price, and adds them up" {
   expect tab.texts(css(".tally .grade")) == ["Rustic", "Clear", "Select", "Select"]
   expect tab.texts(css(".tally td:last-child")) == ["$87", "$19", "$14", "$9"]
   expect tab.texts(css("#total")) == ["$129"]
+  expect tab.attribute(css("tr:has([aria-current=true]) .kept"), "x") == "208"
 
   // All 11 branches start in the beam, and each short plank crosses one of them.
   expect tab.count(css(".run-bar circle")) == 13 and tab.count(css(".run-bar .dead")) == 4

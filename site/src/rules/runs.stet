@@ -20,6 +20,8 @@ pub fn longest_run(flags: [Bool]) -> Run {
   for at, flag in flags {
     invariant start <= at and at - start <= best.length() and best.end <= at
     invariant start == 0 or not flags[start - 1]
+
+    // The prover can find this one by itself, but it's the reason that the loop is right.
     invariant has_no_run_over(flags, best.length(), at)
 
     if not flag {
