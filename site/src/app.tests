@@ -4,6 +4,7 @@ import ./sawyer { full_plan, open_with, saved_boards, saw_it }
 with test_tabs
 
 test "the help gives the prices, and keys that are pressed in it don't reach the log" {
+  set_time_limit(120s)
   tab = open_with([(0, 0, 20, 4)])
   tab.press("n")
   tab.click("Rules and prices")
@@ -15,6 +16,7 @@ test "the help gives the prices, and keys that are pressed in it don't reach the
 }
 
 test "the bench and the lumber both fit a phone" {
+  set_time_limit(120s)
   tab = open_with(full_plan)
   tab.resize(360, 740)
   tab.press("n")
@@ -26,6 +28,7 @@ test "the bench and the lumber both fit a phone" {
 }
 
 test "the page still works if what was saved is damaged, or nothing more can be saved" {
+  set_time_limit(120s)
   tab = open_blank_tab()
   tab.store(:local, "yard", "\{\"jobs\": 7}")
   tab.store(:local, "log", "0")

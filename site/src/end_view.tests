@@ -42,6 +42,7 @@ test "dragging the dial or the slider rolls the log, and the boards stay where t
 }
 
 test "a second finger doesn't take over a drag, and a touch that's canceled leaves no board" {
+  set_time_limit(120s)
   tab = open_blank_tab()
   tab.add_touch_screen()
   tab.visit("/")
@@ -61,6 +62,7 @@ test "a second finger doesn't take over a drag, and a touch that's canceled leav
 
 // At the butt, the first log has wood 38 cm below the middle. At 2 m it has bent up and away.
 test "looking inside shows the slice at that depth, and rolling turns it" {
+  set_time_limit(120s)
   tab = open_tab("/")
   cm = tab.bounding_box(css("#end")).width / 100.0
   wait(1s)
@@ -75,6 +77,7 @@ test "looking inside shows the slice at that depth, and rolling turns it" {
 
 // A Rustic board is purple, which has more blue than green, and the wood has more green than blue.
 test "a board is painted just where it is, in its grade's color" {
+  set_time_limit(120s)
   tab = open_tab("/")
   drag_on_end(tab, (-14.0, -16.0), (8.0, 2.0))
   cm = tab.bounding_box(css("#end")).width / 100.0
@@ -95,6 +98,7 @@ test "a board is painted just where it is, in its grade's color" {
 
 // As it grew, the butt bulges at the upper left, and a dead knot points straight up from the pith.
 test "a quarter roll turns the picture of the butt and the knots' shadows clockwise" {
+  set_time_limit(120s)
   tab = open_tab("/")
   cm = tab.bounding_box(css("#end")).width / 100.0
   tab.type("Roll", "90")

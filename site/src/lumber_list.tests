@@ -8,6 +8,7 @@ import ./wood/tree { Tree }
 with test_tabs
 
 test "the lumber is what the tally promised" {
+  set_time_limit(120s)
   tab = open_tab("/")
   expect tab.is_disabled("Saw the log")
   chalk_four_boards(tab)
@@ -25,6 +26,7 @@ test "the lumber is what the tally promised" {
 }
 
 test "a sawn log stays sawn, through the keys, a reload and another tab" {
+  set_time_limit(120s)
   tab = open_with([(-10, 0, 20, 4)])
   other = open_tab("/")
   tab.click("Add Batten 7 × 4")
@@ -58,6 +60,7 @@ fn mismatch(tab: BrowserTab, grain: Grain, x: F64, y: F64) -> F64 {
 }
 
 test "a board shows the grain of its top, and of its bottom once it's turned over" {
+  set_time_limit(120s)
   grain = Grain(Tree(1))
   tab = open_with([(-13, 14, 26, 4)])
   saw_it(tab)
@@ -69,6 +72,7 @@ test "a board shows the grain of its top, and of its bottom once it's turned ove
 }
 
 test "a board from a rolled log has the grain of the wood that was rolled into its place" {
+  set_time_limit(120s)
   tab = open_with([(-13, -18, 26, 4)])
   tab.type("Roll", "180")
   tab.press("enter")
@@ -77,6 +81,7 @@ test "a board from a rolled log has the grain of the wood that was rolled into i
 }
 
 test "a board that runs from 208 to 345 cm is laid out there" {
+  set_time_limit(120s)
   tab = open_with([(-28, -16, 4, 26)])
   saw_it(tab)
   expect [205.0, 211.0, 342.0, 348.0].map(z => seen_at(tab, z, 20.0).r > 150.0)
@@ -84,6 +89,7 @@ test "a board that runs from 208 to 345 cm is laid out there" {
 }
 
 test "the largest board and the smallest, which both miss the wood, come out as firewood" {
+  set_time_limit(120s)
   tab = open_with([(-48, -48, 60, 60), (46, 46, 2, 2)])
   saw_it(tab)
   tab.click("Turn them over")

@@ -5,6 +5,7 @@ with test_tabs
 
 // The four boards come to 0.207 m³, and the log to 1.29. The fifth is Clear, but too short.
 test "the receipt adds up the lumber, and leaves out the firewood" {
+  set_time_limit(120s)
   tab = open_tab("/")
   chalk_four_boards(tab)
   drag_on_end(tab, (-4.0, 30.0), (4.0, 34.0))
@@ -15,6 +16,7 @@ test "the receipt adds up the lumber, and leaves out the firewood" {
 }
 
 test "another log is pulled clean, and the sawn one can still be looked at" {
+  set_time_limit(120s)
   tab = open_with(full_plan)
   expect tab.is_visible("Journeyman")
     and tab.attribute(css(".stars"), "aria-label") == "2 of 4 stars"

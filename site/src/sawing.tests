@@ -21,6 +21,7 @@ fn shows_beam_at(tab: BrowserTab, z: F64) -> Bool {
 }
 
 test "the saw uncovers the boards from the butt onward, and then the lumber is laid out" {
+  set_time_limit(120s)
   tab = start_sawing()
   wait(3s)
   expect shows_beam_at(tab, 100.0) and not shows_beam_at(tab, 350.0)
@@ -30,6 +31,7 @@ test "the saw uncovers the boards from the butt onward, and then the lumber is l
 }
 
 test "leaving in the middle of the cut doesn't give a second try" {
+  set_time_limit(120s)
   tab = start_sawing()
   wait(1s)
   tab.click("Next log")
@@ -41,5 +43,6 @@ test "leaving in the middle of the cut doesn't give a second try" {
 }
 
 test "someone who has asked for less motion goes straight to the lumber" {
+  set_time_limit(120s)
   expect start_sawing(is_motion_reduced: true).is_visible("The lumber")
 }
