@@ -1,4 +1,7 @@
 import random
+import /site/src/rules/runs { Run }
+import /site/src/rules/yard { Degrees, LogNumber }
+import ./probe { wood_at }
 import ./tree { Tree, outline }
 
 fn Picture.red(self, column: Int, row: Int) -> Int { @bytes[(row * @width + column) * 4] }
@@ -69,4 +72,79 @@ test "no knot shows on a Clear board, and a knot that's counted does show in the
   }
 
   expect clear_count >= 10
+}
+
+fn Picture.shows(self, column: Int, row: Int, wood: Color?) -> Bool {
+  at = (row * @width + column) * 4
+  color = wood else return @bytes[at + 3] == 0
+  @bytes[at + 3] == 255
+    and (F64(@bytes[at]) - color.r).abs() <= 1.0
+    and (F64(@bytes[at + 1]) - color.g).abs() <= 1.0
+    and (F64(@bytes[at + 2]) - color.b).abs() <= 1.0
+}
+
+// Tries pixels all over the end and the four faces. A face has the butt on its left, and is seen
+// from outside the board.
+fn expect_own_wood(number: LogNumber, roll: Degrees, board: Board, run: Run) {
+  grain = Grain(Tree(number))
+  piece = Piece { board, run, knots: [], grade: :clear, dollars: 0 }
+  (left, top) = (F64(board.left), F64(board.top))
+  (right, bottom) = (left + F64(board.width), top + F64(board.height))
+
+  end = end_picture(grain, roll, piece)
+  expect (end.width, end.height) == (6 * board.width, 6 * board.height)
+  for row in 0..end.height by 5 {
+    for column in 0..end.width by 5 {
+      (x, y) = (left + (F64(column) + 0.5) / 6.0, top + (F64(row) + 0.5) / 6.0)
+      expect end.shows(column, row, wood_at(grain, roll, x, y, F64(run.start) + 0.5))
+    }
+  }
+
+  for face in Face.all {
+    picture = face_picture(grain, roll, piece, face)
+    expect picture.width == (5 * run.length() + 1) / 2
+    expect picture.height == 6 * (if face is :top | :bottom { board.width } else { board.height })
+    for column in 0..picture.width by 23 {
+      z = F64(run.start) + F64(run.length()) * (F64(column) + 0.5) / F64(picture.width)
+      for row in 0..picture.height by 5 {
+        down = (F64(row) + 0.5) / 6.0
+        (x, y) = match face {
+          :top => (left + down, top)
+          :right => (right, top + down)
+          :bottom => (right - down, bottom)
+          :left => (left, bottom - down)
+        }
+
+        expect picture.shows(column, row, wood_at(grain, roll, x, y, z))
+      }
+    }
+  }
+}
+
+test "a board that starts partway along a rolled log has that wood on its end and every face" {
+  set_time_limit(120s)
+  board = Board { left: 0, top: -28, width: 22, height: 6 }
+  expect_own_wood(9998, 125, board, Run { start: 58, end: 224 })
+}
+
+test "any board of any log has its own wood" (number: LogNumber, roll: Degrees, seed: u32) {
+  set_time_limit(120s)
+  var rng = random.new(seed)
+  (left, top, start) = (rng.between(-30, 24), rng.between(-30, 24), rng.below(370))
+  board = Board { left, top, width: rng.between(2, 6), height: rng.between(2, 6) }
+  expect_own_wood(number, roll, board, Run { start, end: start + rng.between(1, 30) })
+}
+
+test "a slice has the wood that grew at that depth, and nothing outside the bark" {
+  grain = Grain(Tree(9998))
+  for z in [0.5, 104.5, 399.5] {
+    // At this size, a pixel is a centimeter.
+    picture = slice_picture(grain, z, 102)
+    for row in 0..102 by 3 {
+      for column in 0..102 by 3 {
+        wood = wood_at(grain, 0, F64(column) - 50.5, F64(row) - 50.5, z)
+        expect picture.shows(column, row, wood)
+      }
+    }
+  }
 }
