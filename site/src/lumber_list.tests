@@ -1,8 +1,9 @@
-import test_tabs { BrowserTab, css, open_tab, wait }
+import test_tabs { BrowserTab, TestColor, css, open_tab, wait }
 import ./sawyer { chalk_four_boards, open_with, saved_boards, saw_it }
 import ./wood/color { Color }
 import ./wood/grain { Grain }
-import ./wood/point { Point }
+import ./wood/point { Point, Point3 }
+import ./wood/probe { wood_at }
 import ./wood/tree { Tree }
 
 with test_tabs
@@ -96,4 +97,125 @@ test "the largest board and the smallest, which both miss the wood, come out as 
   wait(1s)
   expect tab.texts(css(".lumber li p")) == ["Firewood 0 cm, no knots", "Firewood 0 cm, no knots"]
   expect tab.texts(css("#total")) == ["$0"] and tab.texts(css("dd")) == ["0", "0", "0%"]
+}
+
+// On log 8765, rolled 125°, the first board lies flat and runs from 186 to 400 cm, and the second
+// is on edge and runs from 156 to 334. Each crosses a sound knot and then a dead one.
+fn saw_two_boards() -> BrowserTab {
+  tab = open_with([(-26, -10, 20, 7), (-6, -32, 7, 20)], number: 8765, roll: 125)
+  saw_it(tab)
+  tab
+}
+
+fn canvas_of(row: Int) -> Text { css(".lumber li:nth-child({row}) canvas") }
+
+// A rectangle of wood in the rolled log, and where it should be laid out: in which row, and how
+// many centimeters to the right of the butt.
+data Patch { row: Int, from: F64, top_left: Point3, top_right: Point3, bottom_left: Point3 }
+
+// The face of a board from `start` to `end`, with the corner `upper` of its outline along the top.
+fn face(row: Int, start: F64, end: F64, upper: (F64, F64), lower: (F64, F64)) -> Patch {
+  Patch {
+    row,
+    from: start,
+    top_left: Point3 { x: upper.0, y: upper.1, z: start },
+    top_right: Point3 { x: upper.0, y: upper.1, z: end },
+    bottom_left: Point3 { x: lower.0, y: lower.1, z: start },
+  }
+}
+
+// The end that goes with a face stands to the left of the butt, with that face on its right.
+// `inward` goes from the face to the back of the board.
+fn Patch.end(self, inward: Point) -> Patch {
+  (back, first_slice) = (inward.at_depth(0.5), Point3 { z: 0.5 })
+  Patch {
+    row: @row,
+    from: -5.0 - inward.length(),
+    top_left: @top_left + back,
+    top_right: @top_left + first_slice,
+    bottom_left: @bottom_left + back,
+  }
+}
+
+// The average difference in green between 30 pixels and the wood that each should show.
+fn Patch.mismatch(self, tab: BrowserTab, grain: Grain) -> F64 {
+  (rightward, downward) = (@top_right - @top_left, @bottom_left - @top_left)
+  (width, height) = (rightward.length(), downward.length())
+  box = tab.bounding_box(canvas_of(@row))
+  (cm, left) = (box.width.round() / F64(row_span), F64(laid_out.row_start) + @from)
+  var total = 0.0
+  for column in 1..=5 {
+    for row in 1..=6 {
+      x = ((left + width * F64(column) / 6.0) * cm).floor()
+      y = (height * F64(row) / 7.0 * cm).floor()
+
+      // A pixel can be wider than a ring, so this takes the wood at nine points in it.
+      var green = 0.0
+      for point in 0..9 {
+        across = (x + (F64(point % 3) + 0.5) / 3.0) / cm - left
+        down = (y + (F64(point / 3) + 0.5) / 3.0) / cm
+        place = @top_left + rightward * (across / width) + downward * (down / height)
+        wood = wood_at(grain, 125, place.x, place.y, place.z) else panic("the patch is in the wood")
+        green += wood.g / 9.0
+      }
+
+      total += (F64(tab.color_at(canvas_of(@row), x + 0.5, y + 0.5).g) - green).abs()
+    }
+  }
+
+  total / 30.0
+}
+
+const top_face = face(1, 186.0, 400.0, (-26.0, -10.0), (-6.0, -10.0))
+const bottom_face = face(1, 186.0, 400.0, (-6.0, -3.0), (-26.0, -3.0))
+const right_face = face(2, 156.0, 334.0, (1.0, -32.0), (1.0, -12.0))
+const left_face = face(2, 156.0, 334.0, (-6.0, -12.0), (-6.0, -32.0))
+
+test "flat or on edge, a board shows its own face and end, and the other side once it's turned" {
+  set_time_limit(120s)
+  fronts = [top_face, top_face.end(Point { y: 7.0 }), right_face, right_face.end(Point { x: -7.0 })]
+  backs = [
+    bottom_face,
+    bottom_face.end(Point { y: -7.0 }),
+    left_face,
+    left_face.end(Point { x: 7.0 }),
+  ]
+
+  (tab, grain) = (saw_two_boards(), Grain(Tree(8765)))
+  for (shown, hidden) in [(fronts, backs), (backs, fronts), (fronts, backs)] {
+    for patch in shown { expect patch.mismatch(tab, grain) < 8.0 }
+    for patch in hidden { expect patch.mismatch(tab, grain) > 16.0 }
+    tab.click("Turn them over")
+    wait(1s)
+  }
+}
+
+test "going straight from one sawn log to another doesn't leave the first one's wood on show" {
+  set_time_limit(120s)
+  tab = saw_two_boards()
+  tab.click("Next log")
+  for _ in 0..2 { tab.click("Add Plank 18 × 4") }
+  saw_it(tab)
+  tab.click("Previous log")
+  wait(1s)
+  grain = Grain(Tree(8765))
+  expect top_face.mismatch(tab, grain) < 8.0 and right_face.mismatch(tab, grain) < 8.0
+}
+
+// This is the color at the height of the arrows, under a board that's 20 cm broad.
+fn color_under(tab: BrowserTab, row: Int, z: Int) -> TestColor {
+  cm = tab.bounding_box(canvas_of(row)).width / F64(row_span)
+  tab.color_at(canvas_of(row), F64(laid_out.row_start + z) * cm, 24.3 * cm)
+}
+
+test "there's an arrow under each knot and nowhere else, and it's dark if the knot is dead" {
+  set_time_limit(120s)
+  tab = saw_two_boards()
+  for (row, sound, dead) in [(1, 213, 258), (2, 213, 315)] {
+    (bright, dark) = (color_under(tab, row, sound), color_under(tab, row, dead))
+    expect bright.a == 255 and bright.r > 200 and dark.a == 255 and dark.r < 100
+    for z in 0..=400 by 3 {
+      expect min((z - sound).abs(), (z - dead).abs()) <= 2 or color_under(tab, row, z).a == 0
+    }
+  }
 }

@@ -3,18 +3,23 @@ import json
 import test_tabs { BrowserTab, css, open_blank_tab, wait }
 import ./rules/board { Board }
 import ./rules/plan { Plan }
-import ./rules/yard { Setup, Yard }
+import ./rules/yard { Degrees, LogNumber, Setup, Yard }
 
-// Opens the first log, with boards of this left, top, width and height already on it.
-pub fn open_with(boards: [(Int, Int, Int, Int)]) -> BrowserTab {
+// Opens a log, with boards of this left, top, width and height already on it.
+pub fn open_with(
+  boards: [(Int, Int, Int, Int)],
+  number: LogNumber = 1,
+  roll: Degrees = 0,
+) -> BrowserTab {
   var plan = Plan(), yard = Yard()
   for (left, top, width, height) in boards {
     if not plan.add(Board { left, top, width, height }) { panic("the test's boards are apart") }
   }
 
-  yard.set_up(1, Setup { plan })
+  yard.set_up(number, Setup { roll, plan })
   tab = open_blank_tab()
   tab.store(:local, "yard", json.encode(yard))
+  tab.store(:local, "log", "{number}")
   tab.visit("/")
   tab
 }
