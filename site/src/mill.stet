@@ -94,10 +94,11 @@ fn restore(restored: Setup) {
   save(restored)
 }
 
-pub fn saw() {
-  log = @number
-  @saved.change(it => it.saw(log))
+// Returns false if the log is no longer as it was when the sawyer agreed.
+pub fn saw(log: LogNumber, agreed: Setup) -> Bool {
+  did_saw = @saved.change(it => it.saw(log, agreed))
   start_afresh()
+  did_saw
 }
 
 fn start_afresh() {

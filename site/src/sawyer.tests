@@ -3,7 +3,7 @@ import json
 import test_tabs { BrowserTab, css, open_blank_tab, wait }
 import ./rules/board { Board }
 import ./rules/plan { Plan }
-import ./rules/yard { Degrees, LogNumber, Setup, Yard }
+import ./rules/yard { Degrees, Job, LogNumber, Setup, Yard }
 
 // Opens a log, with boards of this left, top, width and height already on it.
 pub fn open_with(
@@ -41,10 +41,12 @@ pub fn drag_on_end(tab: BrowserTab, from: (F64, F64), to: (F64, F64)) {
   tab.pointer_up()
 }
 
-pub fn saved_setup(tab: BrowserTab, number: Int = 1) -> Setup {
-  text = tab.stored(:local, "yard") else return Setup {}
-  (json.try_decode<Yard>(text) else panic("the page saves a Yard")).job(number).setup
+pub fn saved_job(tab: BrowserTab, number: Int = 1) -> Job {
+  text = tab.stored(:local, "yard") else return Job {}
+  (json.try_decode<Yard>(text) else panic("the page saves a Yard")).job(number)
 }
+
+pub fn saved_setup(tab: BrowserTab, number: Int = 1) -> Setup { saved_job(tab, number).setup }
 
 // The left, top, width and height of each board that's saved.
 pub fn saved_boards(tab: BrowserTab) -> List<(Int, Int, Int, Int)> {

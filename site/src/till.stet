@@ -1,5 +1,6 @@
 // What the boards on the log are worth, and the button that saws it.
 import widgets/dialog
+import widgets/toasts
 import ./mill
 import ./rules/ranks { Rank, next_rank, rank_for }
 import ./sawing
@@ -15,13 +16,21 @@ pub view Till() {
   </footer>
 }
 
+// Another tab may change the log, or saw it, while the question is open.
 fn saw() {
+  (log, shown) = (mill.number, mill.setup)
   boards = mill.pieces.size.with_noun("board", "boards")
   detail = "You get one try. It will be cut into {boards}, worth {money(mill.dollars)}."
-  if await dialog.confirm("Saw the log?", detail: detail, accept: "Saw it", decline: "Not yet") {
-    mill.saw()
+  is_agreed =
+    await dialog.confirm("Saw the log?", detail: detail, accept: "Saw it", decline: "Not yet")
+  if not is_agreed { return }
+  if mill.saw(log, shown) {
     sawing.start()
     Window.scroll_to("top")
+  } else if mill.is_sawn {
+    toasts.show("This log has already been sawn, in another tab.")
+  } else {
+    toasts.show("The plan has changed since you were asked, so the log wasn't sawn.")
   }
 }
 

@@ -44,14 +44,18 @@ pub fn Yard.set_up(edit self, number: LogNumber, setup: Setup) {
   if not @job(number).is_sawn { @jobs[number] = Job { setup } }
 }
 
-// A log with no boards on it isn't sawn, since that would waste the one try.
-pub fn Yard.saw(edit self, number: LogNumber) {
+// Saws the log if it's still set up as the sawyer `agreed`, and says whether this call did. A log
+// with no boards on it isn't sawn, since that would waste the one try.
+pub fn Yard.saw(edit self, number: LogNumber, agreed: Setup) -> ignorable Bool {
   spec before = (old self).job(number)
   claim keeps_sawn_logs(old self, self)
+  claim result == (not before.is_sawn and before.setup == agreed and agreed.plan.boards.size > 0)
   claim @job(number).setup == before.setup
-  claim @job(number).is_sawn == (before.is_sawn or before.setup.plan.boards.size > 0)
+  claim @job(number).is_sawn == (before.is_sawn or result)
   claim every other: Int { other == number or @job(other) == (old self).job(other) }
 
   job = @job(number)
-  if not job.setup.plan.boards.is_empty() { @jobs[number] = Job { ..job, is_sawn: true } }
+  if job.is_sawn or job.setup != agreed or agreed.plan.boards.is_empty() { return false }
+  @jobs[number] = Job { ..job, is_sawn: true }
+  true
 }
