@@ -12,8 +12,17 @@ import ./long_view { LongView }
 import ./mill
 import ./outfeed { Outfeed }
 import ./rack { Rack }
+import ./rules/yard { Yard }
 import ./tally { Tally }
 import ./till { Till }
+
+// No log is sawn until the sawyer has said yes, and only to the till's own question.
+claim before Yard.saw(_, _, _) { dialog.confirm returned true }
+claim never uses Yard.saw except [till.saw]
+
+// These three are all that write to the browser's storage, and nothing starts the yard over.
+claim never uses Storage.set except [mill.save, mill.saw, mill.remember]
+claim never uses Yard.new except [mill.saved]
 
 view Page() {
   <div class="mill dark" on.keydown={keys.press(event)}>

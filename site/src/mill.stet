@@ -48,12 +48,17 @@ pub live pieces = @setup.plan.boards.map(board => @trunk.cut(board))
 pub live dollars = total_dollars(@pieces)
 pub live selected_piece = if @selected is some(index) { @pieces.get(index) } else { none }
 
+// What's shown of a sawn log is what was sawn, and never a drag that was left unfinished.
+tested claim not @is_sawn or @setup == @job.setup
+
 pub fn open(log: LogNumber) {
   @number = log
-  @last_opened.set(log)
+  remember(log)
   @depth = 0
   start_afresh()
 }
+
+fn remember(log: LogNumber) { @last_opened.set(log) }
 
 pub fn pull_another() { open(@saved.value.next_unsawn(@number)) }
 

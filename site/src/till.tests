@@ -1,7 +1,7 @@
 import json
 import test_tabs { BrowserTab, becomes_true, css, open_tab, wait }
 import ./rules/yard { Setup, Yard }
-import ./sawyer { open_with, saved_boards, saved_job, saw_it }
+import ./sawyer { hold, open_with, saved_boards, saved_job, saw_it }
 
 with test_tabs
 
@@ -79,4 +79,17 @@ test "if two tabs ask at once, the first yes saws the log and the second changes
   expect other.is_visible("This log has already been sawn, in another tab.")
   expect other.count(css(".lumber li")) == 1
   expect saved_job(tab).is_sawn and saved_boards(tab) == [(-10, 0, 20, 4)]
+}
+
+test "a drag that's under way when another tab saws the log doesn't reach the lumber" {
+  set_time_limit(120s)
+  tab = open_with([(-10, 0, 20, 4)])
+  other = open_tab("/")
+  hold(tab, (0.0, 2.0), (0.0, 26.0))
+  expect tab.texts(css(".usable")) != ["400 cm"]
+  saw_it(other)
+  tab.pointer_up()
+  expect saved_boards(tab) == [(-10, 0, 20, 4)]
+  expect tab.texts(css(".lumber li p")) == other.texts(css(".lumber li p"))
+  expect tab.has_text(css(".lumber li p"), "400 cm")
 }

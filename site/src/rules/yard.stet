@@ -15,6 +15,10 @@ pub data Job { setup: Setup = Setup {}, is_sawn: Bool = false }
 pub Job is Json
 
 pub type Yard { jobs: Map<Int, Job> }
+  // A method that's added later has to leave the sawn logs alone too, and can't saw one itself.
+  claim every method { keeps_sawn_logs(old self, self) }
+  claim every method except [saw] { keeps_sawn_logs(self, old self) }
+
 pub Yard is Json
 
 pub fn Yard.new() -> Yard { Yard { jobs: Map() } }
@@ -23,7 +27,14 @@ pub fn Yard.job(self, number: Int) -> Job { @jobs.get(number) else Job {} }
 
 // After the last log, this goes round to the first.
 pub fn Yard.next_unsawn(self, after: LogNumber) -> LogNumber {
+  // The sawyer is never handed a log that's used up, while there's one that isn't.
+  claim not @job(result).is_sawn or every number in 1..=9999 { @job(number).is_sawn }
+
   for step in 0..last_number {
+    invariant every seen in 1..=last_number {
+      if after < seen <= after + step or seen <= after + step - last_number { @job(seen).is_sawn }
+    }
+
     number = (after + step) % last_number + 1
     if not @job(number).is_sawn { return number }
   }
@@ -37,7 +48,6 @@ spec fn keeps_sawn_logs(before: Yard, after: Yard) -> Bool {
 
 // Does nothing if the log has been sawn.
 pub fn Yard.set_up(edit self, number: LogNumber, setup: Setup) {
-  claim keeps_sawn_logs(old self, self)
   claim (old self).job(number).is_sawn or @job(number) == Job { setup }
   claim every other: Int { other == number or @job(other) == (old self).job(other) }
 
@@ -48,7 +58,6 @@ pub fn Yard.set_up(edit self, number: LogNumber, setup: Setup) {
 // with no boards on it isn't sawn, since that would waste the one try.
 pub fn Yard.saw(edit self, number: LogNumber, agreed: Setup) -> ignorable Bool {
   spec before = (old self).job(number)
-  claim keeps_sawn_logs(old self, self)
   claim result == (not before.is_sawn and before.setup == agreed and agreed.plan.boards.size > 0)
   claim @job(number).setup == before.setup
   claim @job(number).is_sawn == (before.is_sawn or result)
