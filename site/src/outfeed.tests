@@ -1,4 +1,4 @@
-import test_tabs { css, open_tab }
+import test_tabs { css, open_blank_tab, open_tab }
 import ./sawyer { chalk_four_boards, drag_on_end, full_plan, open_with, saw_it }
 
 with test_tabs
@@ -26,4 +26,31 @@ test "another log is pulled clean, and the sawn one can still be looked at" {
   expect tab.texts(css("#total")) == ["$0"] and tab.is_disabled("Undo")
   tab.click("Previous log")
   expect tab.is_visible("Your larch fetched") and tab.texts(css("#total")) == ["$418"]
+}
+
+// This is written out, and not encoded here, since it stands for what's in players' browsers.
+const saved_by_the_first_release = `{"jobs":[`
+  + `[4099,{"setup":{"roll":301,"plan":{"boards":[`
+  + `{"left":-9,"top":-9,"width":18,"height":14},{"left":-13,"top":16,"width":26,"height":4}`
+  + `]}},"is_sawn":true}],`
+  + `[9998,{"setup":{"roll":125,"plan":{"boards":[`
+  + `{"left":0,"top":-28,"width":22,"height":6},{"left":-4,"top":-12,"width":7,"height":25}`
+  + `]}},"is_sawn":true}]]}`
+
+test "logs that were sawn under the first release still give the same lumber" {
+  set_time_limit(120s)
+  tab = open_blank_tab()
+  tab.store(:local, "yard", saved_by_the_first_release)
+  tab.store(:local, "log", "9998")
+  tab.visit("/")
+  expect tab.is_visible("Your oak fetched") and tab.texts(css(".lumber .price")) == ["$6", "$21"]
+  expect tab.texts(css(".lumber li p"))
+    == ["Common 166 cm, 1 sound and 1 dead knot", "Rustic 400 cm, 4 sound and 4 dead knots"]
+
+  tab.type("Log number", "4099")
+  tab.press("enter")
+  expect tab.is_visible("Your cherry fetched")
+    and tab.texts(css(".lumber .price")) == ["$55", "$12"]
+  expect tab.texts(css(".lumber li p"))
+    == ["Rustic 400 cm, 1 sound and 3 dead knots", "Rustic 400 cm, 2 sound and 3 dead knots"]
 }

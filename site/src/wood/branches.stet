@@ -48,12 +48,12 @@ pub fn grow_branches(edit rng: Rng, shape: Shape) -> List<Branch> {
   var branches = List<Branch>()
   for whorl in 0..whorl_count {
     height = 40.0 + 72.0 * F64(whorl) + between(edit rng, -14.0, 14.0)
-    count = rng.between(2, 3)
+    count = 2 + rng.below(2)
     for i in 0..count {
       angle = sun + mix(-2.4, 2.4, (F64(i) + between(edit rng, 0.1, 0.9)) / F64(count))
 
       // The low branches were shaded out long ago.
-      is_dead = rng.chance(0.75 - 0.15 * F64(whorl))
+      is_dead = rng.float() < 0.75 - 0.15 * F64(whorl)
       z = height + between(edit rng, -12.0, 12.0)
       branches.push(grow_branch(edit rng, shape, angle, z, is_dead))
     }

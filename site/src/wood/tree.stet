@@ -1,4 +1,5 @@
-// Grows a log from its number. The same number always gives the same log.
+// Grows a log from its number. The same number always gives the same log, as numbers.tests checks.
+// So this folder draws only by `below` and `float`, which Stet keeps the same in every release.
 import math { tau }
 import random
 import /site/src/rules/bark { Bark, Direction, Slice, mm_per_cm, unit }
