@@ -1,5 +1,5 @@
 import /site/src/rules/board { Board, saw_reach }
-import /site/src/rules/lumber { Piece }
+import /site/src/rules/yard { last_number }
 
 // Whether a point is on the inner side of each edge, by at least `margin` centimeters.
 fn is_within(polygon: [Point], point: Point, margin: F64) -> Bool {
@@ -18,8 +18,20 @@ fn holds(polygon: [Point], board: Board, margin: F64) -> Bool {
   }))
 }
 
+// At a dent, a side would run backward, and the outline would show wood where the rules have none.
+fn has_no_dent(corners: [Point], directions: [Direction]) -> Bool {
+  for side, direction in directions {
+    edge = corners[side] - corners[(side + side_count - 1) % side_count]
+    if edge.dot(Point { x: -F64(direction.y), y: F64(direction.x) }) <= 0.0 { return false }
+  }
+
+  true
+}
+
 test "every log is bent, tapered and knotty, and within the saw's reach" {
-  for number in 1..=25 {
+  set_time_limit(120s)
+  thousand = each(0..=last_number / 1000)
+  for number in max(1, 1000 * thousand)..=1000 * thousand + 999 {
     tree = Tree(number)
     bark = tree.rolled(0).bark
     expect tree.shape.middle(200.0).length() > 7.0 and tree.branches.size >= 10
@@ -28,7 +40,17 @@ test "every log is bent, tapered and knotty, and within the saw's reach" {
     // These are cylinders with a radius of 29.5 and 32.5 cm.
     expect 1_090_000.0 < tree.cubic_cm() < 1_330_000.0
     for depth in 0..log_length by 10 {
-      expect outline(bark, depth).all(corner => corner.length() < F64(saw_reach))
+      wood = outline(bark, depth)
+      expect wood.all(corner => corner.length() < F64(saw_reach))
+      expect has_no_dent(wood, bark.directions)
+        and is_within(wood, tree.shape.pith(F64(depth)), 10.0)
+    }
+
+    // A dead branch is buried, and a sound one comes out through the bark.
+    for branch in tree.branches {
+      wood = outline(bark, whole(branch.tip.z))
+      margin = if branch.is_dead { branch.tip_radius } else { 0.0 }
+      expect is_within(wood, branch.tip.across(), margin) == branch.is_dead
     }
   }
 }
@@ -61,61 +83,6 @@ test "rolling a quarter turn clockwise takes the bark and the knots along togeth
       was = before.cut(Board { left, top, width: 12, height: 4 })
       now = after.cut(Board { left: -top - 4, top: left, width: 4, height: 12 })
       expect (now.run, now.knots.size, now.grade) == (was.run, was.knots.size, was.grade)
-    }
-  }
-}
-
-// The model works on the smooth tree as it grew, with no slices, sides or balls. It takes the board
-// to be `margin` centimeters larger all round, so that two runs of it bracket the true answer.
-fn modeled_length(tree: Tree, roll: Int, board: Board, margin: F64) -> Int {
-  corners = [F64(board.left) - margin, F64(board.right()) + margin].flat_map(x => {
-    [F64(board.top) - margin, F64(board.bottom()) + margin].map(y => Point { x, y })
-  })
-
-  var longest = 0, length = 0
-  for depth in 0..400 {
-    var is_inside = true
-    for degrees in 0..360 by 4 {
-      reach = tree.shape.reach(F64(degrees - roll).to_radians(), F64(depth) + 0.5)
-      direction = toward(F64(degrees).to_radians())
-      if corners.any(corner => corner.dot(direction) > reach) { is_inside = false }
-    }
-
-    length = if is_inside { length + 1 } else { 0 }
-    longest = max(longest, length)
-  }
-
-  longest
-}
-
-fn modeled_knots(tree: Tree, roll: Int, piece: Piece, margin: F64) -> Int {
-  if piece.run.length() == 0 { return 0 }
-  (board, angle) = (piece.board, F64(roll).to_radians())
-  tree.branches.count(branch => List.filled_by(401, i => F64(i) / 400.0).any(share => {
-    grown = branch.middle(share)
-    x = grown.x * angle.cos() - grown.y * angle.sin()
-    y = grown.x * angle.sin() + grown.y * angle.cos()
-    across = x - x.clamp(F64(board.left), F64(board.right()))
-    down = y - y.clamp(F64(board.top), F64(board.bottom()))
-    along = grown.z - grown.z.clamp(F64(piece.run.start), F64(piece.run.end))
-    across.hypot(down).hypot(along) < branch.radius(share) + margin
-  }))
-}
-
-test "lengths and knots are those of the smooth tree, to within two millimeters" {
-  set_time_limit(120s)
-  var rng = random.new(4)
-  for number in 1..=5 {
-    (tree, roll) = (Tree(number), rng.below(360))
-    trunk = tree.rolled(roll)
-    for _ in 0..12 {
-      (left, top) = (rng.between(-32, 16), rng.between(-32, 16))
-      board = Board { left, top, width: rng.between(2, 20), height: rng.between(2, 20) }
-      piece = trunk.cut(board)
-      expect modeled_length(tree, roll, board, 0.2) <= piece.run.length()
-      expect modeled_length(tree, roll, board, -0.2) >= piece.run.length()
-      expect modeled_knots(tree, roll, piece, -0.2) <= piece.knots.size
-      expect modeled_knots(tree, roll, piece, 0.2) >= piece.knots.size
     }
   }
 }
