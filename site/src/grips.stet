@@ -58,6 +58,16 @@ fn is_inside(polygon: [Point], point: Point) -> Bool {
 // The setup after a drag. It's worked out from how things were at the press, so that dragging back
 // to the start puts everything back.
 pub fn Grip.dragged(self, before: Setup, from: Point, to: Point) -> Setup {
+  spec boards = before.plan.boards
+  claim if self is :rolling { result.plan == before.plan } else { result.roll == before.roll }
+
+  // A drag never loses a board, or shifts one that it isn't holding.
+  claim boards.size <= result.plan.boards.size <= boards.size + 1
+  claim every i, board in boards {
+    result.plan.boards[i] == board
+      or (self is :moving(held) | :stretching(held, _, _) and held == i)
+  }
+
   var roll = before.roll, plan = before.plan
   (across, down) = (whole(to.x - from.x), whole(to.y - from.y))
   match self {

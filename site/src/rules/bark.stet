@@ -70,12 +70,18 @@ pub fn Bark.fits(self, board: Board) -> List<Bool> {
 
 // The board's longest unbroken run inside the bark.
 pub fn Bark.usable_run(self, board: Board) -> Run {
+  spec length = result.end - result.start
   claim result.end <= @slices.size
   claim every depth in result.start..result.end { @encloses(board, depth) }
 
   // Any stretch that's a centimeter longer meets the bark somewhere.
-  claim every start in 0..@slices.size - result.length() {
-    any depth in start..=start + result.length() { not @encloses(board, depth) }
+  claim every start in 0..@slices.size - length {
+    any depth in start..=start + length { not @encloses(board, depth) }
+  }
+
+  // So does any that's just as long, but starts nearer the butt.
+  claim every start in 0..result.start {
+    any depth in start..start + length { not @encloses(board, depth) }
   }
 
   longest_run(@fits(board))

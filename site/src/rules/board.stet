@@ -19,6 +19,13 @@ pub Board is Json
 
 // Returns none if the saw can't cut a board of that size there.
 pub fn board_at(left: Int, top: Int, width: Int, height: Int) -> Board? {
+  spec is_cuttable = 2 <= width <= 60 and 2 <= height <= 60
+  spec is_in_reach = -48 <= left and left + width <= 48 and -48 <= top and top + height <= 48
+  claim (result is not none) == (is_cuttable and is_in_reach)
+  claim if result is some(board) {
+    board.left == left and board.top == top and board.width == width and board.height == height
+  }
+
   (x, y) = (try Position.of(left), try Position.of(top))
   (across, down) = (try Side.of(width), try Side.of(height))
   if x + across > saw_reach or y + down > saw_reach { return none }
@@ -50,4 +57,11 @@ pub proof fn blade_fits_between(a: Board, b: Board, in_a: (Int, Int), in_b: (Int
   require 10 * b.left <= in_b.0 <= 10 * (b.left + b.width)
   require 10 * b.top <= in_b.1 <= 10 * (b.top + b.height)
   claim max(in_a.0 - in_b.0, in_b.0 - in_a.0) >= 10 or max(in_a.1 - in_b.1, in_b.1 - in_a.1) >= 10
+}
+
+// The blade asks for no more room than that: two boards that aren't apart touch or overlap.
+pub proof fn only_touching_boards_clash(a: Board, b: Board) {
+  require not are_apart(a, b)
+  claim max(a.left, b.left) <= min(a.left + a.width, b.left + b.width)
+  claim max(a.top, b.top) <= min(a.top + a.height, b.top + b.height)
 }

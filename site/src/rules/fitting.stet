@@ -17,6 +17,12 @@ pub fn wish_around(x: Int, y: Int, width: Int, height: Int) -> Wish {
 // The free place that's nearest to the wish. Along each axis, that's either where it was wished
 // for, or against a neighbor, or at the limit of the saw.
 pub fn nearest_place(plan: Plan, wish: Wish, in_place_of: Int? = none) -> Board? {
+  claim if result is some(found) {
+    found.width == wish.width
+      and found.height == wish.height
+      and plan.has_room_for(found, in_place_of)
+  }
+
   var lefts: List<Int> = [wish.left, -saw_reach, saw_reach - wish.width]
   var tops: List<Int> = [wish.top, -saw_reach, saw_reach - wish.height]
   for other in plan.boards {

@@ -16,7 +16,7 @@ spec fn Ball.contains(self, x: Int, y: Int, z: Int) -> Bool {
 }
 
 // Whether some point of the board, once it's trimmed to `run`, is inside the ball.
-spec fn Ball.shares_a_point(self, board: Board, run: Run) -> Bool {
+pub spec fn Ball.shares_a_point(self, board: Board, run: Run) -> Bool {
   any x in board.left * mm_per_cm..=(board.left + board.width) * mm_per_cm {
     any y in board.top * mm_per_cm..=(board.top + board.height) * mm_per_cm {
       any z in run.start * mm_per_cm..=run.end * mm_per_cm { @contains(x, y, z) }

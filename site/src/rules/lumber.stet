@@ -16,7 +16,7 @@ pub fn Trunk.cut(self, board: Board) -> Piece {
   claim result.board == board and result.run == @bark.usable_run(board)
   claim result.knots == @knots.filter(knot => knot.is_in(board, result.run))
   claim result.grade == deserved_grade(result.knots)
-  claim result.dollars == price_of(board, result.run.length(), result.grade)
+  claim result.dollars == price_of(board, result.run.end - result.run.start, result.grade)
 
   // Nobody buys a knot in a Clear board, and no board is marked down for a knot that it hasn't got.
   claim (result.grade == :clear) == every knot in @knots { not knot.is_in(board, result.run) }
@@ -33,6 +33,8 @@ pub fn Piece.cubic_cm(self) -> Int { @board.width * @board.height * @run.length(
 
 // The ball that's halfway through the piece, for one of its own knots.
 pub fn Piece.crossing_of(self, knot: Knot) -> Ball {
+  claim knot.balls.has(result) and result.shares_a_point(@board, @run)
+
   inside = knot.balls.filter(ball => ball.meets(@board, @run))
   inside[inside.size / 2]
 }

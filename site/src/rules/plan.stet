@@ -32,7 +32,7 @@ pub fn Plan.has_room_for(self, board: Board, in_place_of: Int? = none) -> Bool {
 
 pub fn Plan.add(edit self, board: Board) -> ignorable Bool {
   spec is_free = every other in old @boards { are_apart(board, other) }
-  claim result == (is_free and old @boards.size < max_boards)
+  claim result == (is_free and old @boards.size < 40)
   claim @boards == if result { old @boards + [board] } else { old @boards }
 
   if @is_full() or not @has_room_for(board) { return false }

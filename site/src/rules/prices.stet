@@ -29,10 +29,34 @@ pub fn Kind.rate(self, grade: Grade) -> Size {
   }
 }
 
+// The price list as the page's help gives it.
+spec fn deserved_price(board: Board, length: Int, grade: Grade) -> Int {
+  (thickness, breadth) = (min(board.width, board.height), max(board.width, board.height))
+  rates = if thickness >= 8 {
+    [1100, 900, 750, 550]
+  } else if breadth >= 25 {
+    [2000, 1400, 700, 300]
+  } else if breadth >= 12 {
+    [1500, 1000, 550, 250]
+  } else {
+    [700, 450, 250, 100]
+  }
+
+  millionths = board.width * board.height * length * rates[Int(grade)]
+  if length < 100 {
+    0
+  } else if length < 250 {
+    millionths / 2_000_000
+  } else {
+    millionths / 1_000_000
+  }
+}
+
 // A board's price in whole dollars, rounded down. A short board gets half.
 pub fn price_of(board: Board, length: Size, grade: Grade) -> Int {
   claim result >= 0
   claim length >= 100 or result == 0
+  claim result == deserved_price(board, length, grade)
 
   if length < firewood_under { return 0 }
   cubic_cm: Int = board.width * board.height * length

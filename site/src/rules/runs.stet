@@ -15,6 +15,7 @@ pub fn longest_run(flags: [Bool]) -> Run {
   claim result.end <= flags.size
   claim every at in result.start..result.end { flags[at] }
   claim has_no_run_over(flags, result.length(), flags.size)
+  claim result.length() == 0 or has_no_run_over(flags, result.length() - 1, result.end - 1)
 
   var best = Run { start: 0, end: 0 }, start: Size = 0
   for at, flag in flags {
