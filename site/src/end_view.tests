@@ -1,5 +1,6 @@
 import test_tabs { css, open_blank_tab, open_tab, wait }
-import ./sawyer { drag_on_end, saved_boards, saved_setup }
+import ./sawyer { drag_on_end, open_with, saved_boards, saved_setup }
+import ./wood/tree { Tree }
 
 with test_tabs
 
@@ -108,4 +109,18 @@ test "a quarter roll turns the picture of the butt and the knots' shadows clockw
   })
 
   expect reds.map(red => red > 160) == [true, false, false, true]
+}
+
+// The dashes cover a little over half of the line, and walnut is nowhere as pale as chalk.
+test "the dashed line follows the wood that runs the whole length of a rolled log" {
+  set_time_limit(120s)
+  tab = open_with([], number: 9997, roll: 125)
+  cm = tab.bounding_box(css("#end")).width / 100.0
+  wait(1s)
+  corners = core_outline(Tree(9997).rolled(125).bark)
+  chalked = corners.count(corner => {
+    tab.color_at(css("#end"), (corner.x + 50.0) * cm, (corner.y + 50.0) * cm).b > 190
+  })
+
+  expect chalked > corners.size / 3
 }

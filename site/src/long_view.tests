@@ -1,5 +1,5 @@
 import test_tabs { BrowserTab, TestColor, css, open_tab }
-import ./sawyer { drag_on_end }
+import ./sawyer { drag_on_end, open_two_boards }
 import ./wood/point { Point3 }
 
 with test_tabs
@@ -34,4 +34,29 @@ test "a drag along the log looks inside it, and stops at its ends" {
   tab.pointer_up()
   tab.point_at(css("#long"), x, y)
   expect tab.is_visible("399 cm")
+}
+
+// The board on edge is Common, which is yellow. These places are along its right face.
+test "a board that starts partway along is drawn just there, and the rest is red once it's picked" {
+  set_time_limit(120s)
+  tab = open_two_boards()
+  places = [145.0, 165.0, 325.0, 345.0].map(z => Point3 { x: 1.0, y: -25.0, z })
+  expect places.map(place => color_on(tab, place).g > 135) == [false, true, true, false]
+  tab.click("Board 2, Plank 7 × 20")
+  colors = places.map(place => color_on(tab, place))
+  expect colors.map(color => color.g > 135) == [false, true, true, false]
+  expect colors.map(color => color.r > color.g + 60) == [true, false, false, true]
+}
+
+test "the branches roll with the log, and the picked board's knots are marked where they cross it" {
+  set_time_limit(120s)
+  tab = open_two_boards()
+  sound = color_on(tab, Point3 { x: 3.3, y: 24.4, z: 261.8 })
+  dead = color_on(tab, Point3 { x: 21.4, y: 15.4, z: 121.0 })
+  expect sound.r > sound.g + 55 and dead.r < 80
+  tab.click("Board 2, Plank 7 × 20")
+  expect color_on(tab, Point3 { x: -5.9, y: -11.1, z: 213.1 })
+    == TestColor { r: 154, g: 74, b: 23, a: 255 }
+  expect color_on(tab, Point3 { x: -0.8, y: -15.8, z: 314.9 })
+    == TestColor { r: 18, g: 10, b: 4, a: 255 }
 }

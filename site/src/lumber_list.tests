@@ -1,5 +1,5 @@
 import test_tabs { BrowserTab, TestColor, css, open_tab, wait }
-import ./sawyer { chalk_four_boards, open_with, saved_boards, saw_it }
+import ./sawyer { chalk_four_boards, open_two_boards, open_with, saved_boards, saw_it }
 import ./wood/color { Color }
 import ./wood/grain { Grain }
 import ./wood/point { Point, Point3 }
@@ -99,10 +99,8 @@ test "the largest board and the smallest, which both miss the wood, come out as 
   expect tab.texts(css("#total")) == ["$0"] and tab.texts(css("dd")) == ["0", "0", "0%"]
 }
 
-// On log 8765, rolled 125°, the first board lies flat and runs from 186 to 400 cm, and the second
-// is on edge and runs from 156 to 334. Each crosses a sound knot and then a dead one.
 fn saw_two_boards() -> BrowserTab {
-  tab = open_with([(-26, -10, 20, 7), (-6, -32, 7, 20)], number: 8765, roll: 125)
+  tab = open_two_boards()
   saw_it(tab)
   tab
 }

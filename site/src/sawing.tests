@@ -1,6 +1,9 @@
 import test_tabs { BrowserTab, css, wait }
-import ./sawyer { open_with }
-import ./wood/point { Point3 }
+import ./sawyer { open_two_boards, open_with, saw_it }
+import ./wood/grain { Grain }
+import ./wood/point { Point, Point3 }
+import ./wood/probe { wood_at }
+import ./wood/tree { Tree }
 
 with test_tabs
 
@@ -45,4 +48,62 @@ test "leaving in the middle of the cut doesn't give a second try" {
 test "someone who has asked for less motion goes straight to the lumber" {
   set_time_limit(120s)
   expect start_sawing(is_motion_reduced: true).is_visible("The lumber")
+}
+
+// The right side of a sawn board, as a corner and two edges. The board has drifted outward by three
+// quarters of `middle`, and its side is shaded by a fifth.
+data Side { corner: Point3, along: Point3, across: Point3, middle: Point }
+
+// The average difference in green between 30 pixels and the wood that each should show.
+fn Side.mismatch(self, tab: BrowserTab, grain: Grain) -> F64 {
+  cm = tab.bounding_box(css("#saw")).width.round() / camera.long_span
+  drawn = camera.project(@corner + (@middle * 0.75).at_depth(0.0)) + Point { y: headroom }
+  (along, across) = (
+    camera.project(@along) - camera.project(Point3 {}),
+    camera.project(@across) - camera.project(Point3 {}),
+  )
+  area = along.x * across.y - along.y * across.x
+  var total = 0.0
+  for sample in 0..30 {
+    aim = (drawn + along * (F64(sample / 3 + 1) / 11.0) + across * (F64(sample % 3 + 2) / 6.0)) * cm
+    pixel = Point { x: aim.x.floor(), y: aim.y.floor() }
+
+    // A pixel covers several rings, so this takes the wood at 16 points in it.
+    var green = 0.0
+    for point in 0..16 {
+      at = (pixel + Point { x: F64(point % 4) + 0.5, y: F64(point / 4) + 0.5 } / 4.0) / cm - drawn
+      place = @corner
+        + @along * ((at.x * across.y - at.y * across.x) / area)
+        + @across * ((along.x * at.y - along.y * at.x) / area)
+      wood = wood_at(grain, 125, place.x, place.y, place.z) else panic("the side is in the wood")
+      green += wood.g * 0.8 / 16.0
+    }
+
+    total += (F64(tab.color_at(css("#saw"), pixel.x + 0.5, pixel.y + 0.5).g) - green).abs()
+  }
+
+  total / 30.0
+}
+
+// A top is seen so nearly edge on that its pixels depend on how the browser shrinks a picture.
+test "each board leaves the saw with its own wood on its side" {
+  set_time_limit(120s)
+  tab = open_two_boards()
+  saw_it(tab)
+  flat_side = Side {
+    corner: Point3 { x: -6.0, y: -10.0, z: 186.0 },
+    along: Point3 { z: 214.0 },
+    across: Point3 { y: 7.0 },
+    middle: Point { x: -16.0, y: -6.5 },
+  }
+
+  upright_side = Side {
+    corner: Point3 { x: 1.0, y: -32.0, z: 156.0 },
+    along: Point3 { z: 178.0 },
+    across: Point3 { y: 20.0 },
+    middle: Point { x: -2.5, y: -22.0 },
+  }
+
+  grain = Grain(Tree(8765))
+  expect flat_side.mismatch(tab, grain) < 8.0 and upright_side.mismatch(tab, grain) < 8.0
 }

@@ -24,6 +24,12 @@ pub fn open_with(
   tab
 }
 
+// On log 8765, rolled 125°, the first board lies flat and runs from 186 to 400 cm, and the second
+// is on edge and runs from 156 to 334. Each crosses a sound knot and then a dead one.
+pub fn open_two_boards() -> BrowserTab {
+  open_with([(-26, -10, 20, 7), (-6, -32, 7, 20)], number: 8765, roll: 125)
+}
+
 pub fn aim_at(tab: BrowserTab, x: F64, y: F64) {
   scale = tab.bounding_box(css("#end")).width / 100.0
   tab.point_at(css("#end"), (x + 50.0) * scale, (y + 50.0) * scale)

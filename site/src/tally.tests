@@ -1,5 +1,5 @@
 import test_tabs { css, open_tab }
-import ./sawyer { chalk_four_boards, drag_on_end }
+import ./sawyer { chalk_four_boards, drag_on_end, open_two_boards }
 
 with test_tabs
 
@@ -36,4 +36,19 @@ test "a row still picks its own board after the tally is sorted" {
   expect tab.texts(css(".tally .disk")) == ["4", "3", "2", "1"]
   tab.click("Board 2, Plank 12 × 4")
   expect tab.texts(css("[aria-current=true] .disk")) == ["2"]
+}
+
+test "a board's bar has its run and each of its knots in their places" {
+  set_time_limit(120s)
+  tab = open_two_boards()
+  for (board, expected) in [
+    ("Board 1, Plank 20 × 7", ["186", "214", "213", "258"]),
+    ("Board 2, Plank 7 × 20", ["156", "178", "213", "314"]),
+  ] {
+    tab.click(board)
+    parts = [(".kept", "x"), (".kept", "width"), ("circle:not(.dead)", "cx"), (".dead", "cx")]
+    for i, (part, name) in parts {
+      expect tab.attribute(css("tr:has([aria-current=true]) {part}"), name) == expected[i]
+    }
+  }
 }
