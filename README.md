@@ -31,28 +31,56 @@ The page is written in Stet, whose pages are experimental. It has only been trie
 
 ## The rules, and what's proved
 
-`stet prove` proves these for every input. They're in site/src/rules.
+`stet prove` proves these for every input. They're in site/src/rules, unless another place is given.
 
 | Rule | Where |
 |-|-|
-| A board's size and place are whole centimeters, and any two boards in a plan are at least the blade's 1 cm apart. A plan only refuses a board that would break that, or a forty-first. | board.stet, plan.stet |
-| All along a board's usable length, its whole outline and everything within it is inside the bark. No longer stretch of the log is. | bark.stet, runs.stet |
-| A board's knots are exactly those that share a point with it, once it's trimmed to that length. Its grade comes from those alone, and it's Clear just when there are none. | knots.stet, grades.stet, lumber.stet |
-| Of two boards of one size, the longer or the better graded never fetches less, and one under a meter fetches nothing. | prices.stet |
-| Nothing that the yard does to a log changes one that's been sawn. | yard.stet |
+| A board's size and place are whole centimeters, and any two boards in a plan are at least the blade's 1 cm apart. A board is only refused if the saw can't cut that size there, if it would touch another, or if it's a forty-first. | board.stet, plan.stet |
+| All along a board's usable length, its whole outline and everything within it is inside the bark. No longer stretch of the log is, and nor is an equal one nearer the butt. | bark.stet, runs.stet |
+| A board's knots are exactly those that share a point with it, once it's trimmed to that length. Its grade comes from those alone, and it's Clear just when there are none. The spot that's chosen for a knot's mark is a part of that knot that meets the board. | knots.stet, grades.stet, lumber.stet |
+| A board fetches what the price list says for its size, length and grade. Of two boards of one size, the longer or the better graded never fetches less, and one under a meter fetches nothing. | prices.stet |
+| The setup that's worked out for a drag has lost no board, and moved none but the one that's held. Only a drag that rolls the log changes its roll. | site/src/grips.stet |
+| Nothing that the yard does changes a sawn log's roll or plan, or makes it whole again. It saws a log just when that's unsawn, has boards, and still has the roll and plan that the call names. The next log that it offers is unsawn, if any is. | yard.stet |
+| The page saws a log only from the till's button, and only after a yes to a question. | site/src/app.stet |
+| Only three short functions in mill.stet write to the browser's storage, and nothing makes an empty yard except as the default for when none is saved. | site/src/app.stet |
 
-The proofs are about the log as the rules hold it: 400 slices, each a centimeter thick with 64
-sides, and knots that are strings of balls, with points a millimeter apart.
+### Where the proofs stop
 
-These are only tested:
+- They're about the log as the rules hold it: 400 slices, each a centimeter thick with 64 sides, and
+  knots that are strings of balls, with points a millimeter apart.
+- They say nothing of a call that panics, or of what's drawn or shown.
+- The last two rest on Stet's model of a page, which is experimental. They don't say that the plan
+  that's sawn is the one that the question described, or that those three functions save the right
+  thing. Both are tested, with two tabs and with a tab that hasn't heard of another's save.
+- One try is only as good as the browser's storage. If that's cleared or damaged, or is too full to
+  record the sawing, the log is whole again at the next visit. It has no lock either, so of two tabs
+  that save within a few milliseconds, one may undo the other.
 
-- Growing that log and rolling it. On sample logs, its lengths and knots match a separate, smooth
-  model of the tree to within 2 mm of a board's position.
-- The grain. It has the right number of rings, a face shows the wood that was at that place in the
-  log, and no knot shows on a Clear board.
-- Which of two equal runs is kept, where a dragged board comes to rest, and the amounts in dollars.
-- The page itself: gestures, keys, undo, saving, two tabs, a phone's width, and the figures and
-  drawings that it shows.
+Each time that a saved yard is read, its boards are checked for whole sizes and the blade's gap. If
+one fails, the page starts with an empty yard.
+
+### What's only tested
+
+- **That a number always gives the same log.** A sawn log is grown again from its number, so its
+  lumber depends on this. The bark and knots of all 9999 have to match fingerprints in
+  wood/numbers.tests, each at one roll, and so does the grain of five. A save in the first release's
+  form has to give the same lumber in Chromium. `slow/same-logs-in-javascript.sh` checks the
+  fingerprints in the JavaScript that the page runs, so run it after changing wood/ or upgrading Stet.
+- **Growing a log and rolling it.** All 9999 are bent, tapered and knotty, with their dead branches
+  buried and their sound ones not. Checked every 10 cm, each is within the saw's reach and has no
+  dent. On sample and generated logs, where a run starts and ends, which knots are in it and which of
+  those are dead all match a smooth model, to within 2 mm of a board's position. The model shares
+  the tree's curves and branches with the code, but not its slices, balls or rolling.
+- **The grain.** It has the right number of rings along the log, and its bark is within 3 mm of the
+  rules'. A board's end and four faces show the wood that was at that place, and no knot shows on a
+  Clear board.
+- **The drawings,** by reading pixels back on a few logs. That covers the laid-out faces and ends,
+  both ways up, the knots' arrows, the boards and knots in the glass log, the dashed line, and the
+  sides of the boards that leave the saw.
+- Where a dragged board comes to rest, the totals and the ranks.
+- The rest of the page: gestures, keys, undo, saving, two tabs, a phone's width, and the figures that
+  it shows. After every step of those tests, a `tested claim` checks that a sawn log is shown as it
+  was saved.
 
 ## Other things that a player would notice
 
@@ -60,6 +88,8 @@ These are only tested:
 - Each price is rounded down to whole dollars. The species changes the look, and not the price.
 - The ranks start at $150, $300, $450 and $575 for any log, though some logs are kinder than others.
 - A log with no boards on it can't be sawn.
+- If another tab changes or saws the log while "Saw the log?" is open, a yes saws nothing, and the
+  page says why.
 - Undo forgets its steps at a reload, a change of log, or a change that's made in another tab.
 - A shortcut that's pressed during a drag calls the drag off.
 
