@@ -35,14 +35,14 @@ The page is written in Stet, whose pages are experimental. It has only been trie
 
 | Rule | Where |
 |-|-|
-| A board's size and place are whole centimeters, and any two boards in a plan are at least the blade's 1 cm apart. A board is only refused if the saw can't cut that size there, if it would touch another, or if it's a forty-first. | board.stet, plan.stet |
+| A board's size and place are whole centimeters, and any two boards in a plan are at least the blade's 1 cm apart. The rules only refuse a board if the saw can't cut that size there, if it would touch another, or if it's a forty-first. | board.stet, plan.stet |
 | All along a board's usable length, its whole outline and everything within it is inside the bark. No longer stretch of the log is, and nor is an equal one nearer the butt. | bark.stet, runs.stet |
 | A board's knots are exactly those that share a point with it, once it's trimmed to that length. Its grade comes from those alone, and it's Clear just when there are none. The spot that's chosen for a knot's mark is a part of that knot that meets the board. | knots.stet, grades.stet, lumber.stet |
 | A board fetches what the price list says for its size, length and grade. Of two boards of one size, the longer or the better graded never fetches less, and one under a meter fetches nothing. | prices.stet |
 | The setup that's worked out for a drag has lost no board, and moved none but the one that's held. Only a drag that rolls the log changes its roll. | site/src/grips.stet |
 | Nothing that the yard does changes a sawn log's roll or plan, or makes it whole again. It saws a log just when that's unsawn, has boards, and still has the roll and plan that the call names. The next log that it offers is unsawn, if any is. | yard.stet |
-| The page saws a log only from the till's button, and only after a yes to a question. | site/src/app.stet |
-| Only three short functions in mill.stet write to the browser's storage, and nothing makes an empty yard except as the default for when none is saved. | site/src/app.stet |
+| The page saws a log only by way of `saw` in till.stet, and only after a yes to a question. | site/src/app.stet |
+| Only three short functions in mill.stet write to the browser's storage, and `Yard.new` is only called for the default that stands in while nothing is saved. | site/src/app.stet |
 
 ### Where the proofs stop
 
