@@ -56,8 +56,8 @@ The page is written in Stet, whose pages are experimental. It has only been trie
   record the sawing, the log is whole again at the next visit. It has no lock either, so of two tabs
   that save within a few milliseconds, one may undo the other.
 
-Each time that a saved yard is read, its boards are checked for whole sizes and the blade's gap. If
-one fails, the page starts with an empty yard.
+Each time that a saved log is read, its boards are checked for whole sizes and the blade's gap. A log
+that fails is whole again and the others are kept, and the page says so when it opens.
 
 ### What's only tested
 

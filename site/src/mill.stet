@@ -1,9 +1,11 @@
 // The log that's on the carriage, and what the sawyer is doing to it.
+import json
 import storage
 import extra/undo
+import widgets/toasts
 import ./grips { Grip }
 import ./rules/lumber { total_dollars }
-import ./rules/yard { Degrees, LogNumber, Setup, Yard }
+import ./rules/yard { Degrees, LogNumber, Setup, Yard, read_yard }
 import ./wood/grain { Grain }
 import ./wood/point { Point }
 import ./wood/shape { log_length }
@@ -15,7 +17,7 @@ const click_slack = 0.7
 
 pub data Drag { grip: Grip, pointer: Int, from: Point, has_moved: Bool = false }
 
-live saved = storage.slot("yard", Yard(), on.outside_change: start_afresh())
+live saved = storage.slot("yard", Yard(), from_text: read_yard, on.outside_change: start_afresh())
 var history = undo.History<Setup>.new()
 
 // Each tab has its own log, and a new one starts where the sawyer left off.
@@ -50,6 +52,14 @@ pub live selected_piece = if @selected is some(index) { @pieces.get(index) } els
 
 // What's shown of a sawn log is what was sawn, and never a drag that was left unfinished.
 tested claim not @is_sawn or @setup == @job.setup
+
+task warn_of_damage {
+  text = Storage.get(:local, "yard") else return
+  if json.try_decode<Yard>(text) is none {
+    warning = "Some of your saved logs couldn't be read, so those are whole again."
+    toasts.show(warning, kind: :warning, duration: 0s)
+  }
+}
 
 pub fn open(log: LogNumber) {
   @number = log

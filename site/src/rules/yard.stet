@@ -23,6 +23,18 @@ pub Yard is Json
 
 pub fn Yard.new() -> Yard { Yard { jobs: Map() } }
 
+// Leaves out any log that can't be read, so that it doesn't take the others with it.
+pub fn read_yard(text: Str) -> Yard? {
+  if json.try_decode<Yard>(text) is some(yard) { return yard }
+  doc = json.parse(text) catch _ { return none }
+  var jobs = Map<Int, Job>()
+  for entry in try doc.at("jobs").as_list() {
+    if json.try_decode<(Int, Job)>(entry.json()) is some((number, job)) { jobs[number] = job }
+  }
+
+  Yard { jobs }
+}
+
 pub fn Yard.job(self, number: Int) -> Job { @jobs.get(number) else Job {} }
 
 // After the last log, this goes round to the first.
