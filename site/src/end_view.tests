@@ -1,5 +1,5 @@
 import test_tabs { css, open_blank_tab, open_tab, wait }
-import ./sawyer { drag_on_end, open_with, saved_boards, saved_setup }
+import ./sawyer { drag_on_end, open_with, saved_boards, saved_job, saved_setup, saw_it }
 import ./wood/tree { Tree }
 
 with test_tabs
@@ -123,4 +123,16 @@ test "the dashed line follows the wood that runs the whole length of a rolled lo
   })
 
   expect chalked > corners.size / 3
+}
+
+test "a touch on the Roll slider that's canceled leaves the log as it was, and it can be sawn" {
+  set_time_limit(120s)
+  tab = open_with([(-10, 0, 20, 4)], is_phone: true)
+  tab.finger_down(css("#roll"), 100.0, 8.0)
+  tab.finger_move(css("#roll"), 160.0, 8.0)
+  expect not tab.is_visible("0°")
+  tab.cancel_touch()
+  expect tab.is_visible("0°")
+  saw_it(tab)
+  expect saved_job(tab).is_sawn
 }

@@ -10,6 +10,7 @@ pub fn open_with(
   boards: [(Int, Int, Int, Int)],
   number: LogNumber = 1,
   roll: Degrees = 0,
+  is_phone: Bool = false,
 ) -> BrowserTab {
   var plan = Plan(), yard = Yard()
   for (left, top, width, height) in boards {
@@ -18,6 +19,11 @@ pub fn open_with(
 
   yard.set_up(number, Setup { roll, plan })
   tab = open_blank_tab()
+  if is_phone {
+    tab.add_touch_screen()
+    tab.resize(390, 800)
+  }
+
   tab.store(:local, "yard", json.encode(yard))
   tab.store(:local, "log", "{number}")
   tab.visit("/")
