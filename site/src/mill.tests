@@ -1,5 +1,5 @@
-import test_tabs { BrowserTab, open_blank_tab }
-import ./sawyer { saved_job }
+import test_tabs { BrowserTab, css, open_blank_tab }
+import ./sawyer { open_with, saved_job }
 
 with test_tabs
 
@@ -56,4 +56,56 @@ test "the page warns of a save that can't be read at all, and not of one that's 
   sound = saved_yard([saved_log(2, plank)])
   (text, is_damaged) = each((sound, false), (sound.first_bytes(40), true), ("7", true))
   expect open_saved(text).is_visible(warning) == is_damaged
+}
+
+// A point on an element, as shares of its width and height.
+data Spot { selector: Text, across: F64 = 0.5, down: F64 = 0.5 }
+
+fn Spot.pixels(self, tab: BrowserTab) -> (F64, F64) {
+  box = tab.bounding_box(css(@selector))
+  (@across * box.width, @down * box.height)
+}
+
+// A mouse button that comes up behind a menu sends no pointerup, and only loses its capture.
+type Interruption = canceled_touch | unheard_release | key(Text)
+
+fn figures(tab: BrowserTab) -> List<Text> { tab.texts(css("output, .tally td, #total")) }
+
+test "however a drag is cut short, the page goes back to what's saved" {
+  set_time_limit(120s)
+  (from, to) = each(
+    (Spot { selector: "#end", down: 0.52 }, Spot { selector: "#end", down: 0.75 }),
+    (Spot { selector: "#end", down: 0.02 }, Spot { selector: "#end", across: 0.98 }),
+    (Spot { selector: ".rack button:last-child" }, Spot { selector: "#end", down: 0.3 }),
+    (Spot { selector: "#roll", across: 0.3 }, Spot { selector: "#roll", across: 0.6 }),
+  )
+
+  interruption = each(Interruption.canceled_touch, :unheard_release, :key("escape"), :key("delete"))
+
+  // The browser ends a slider's drag by itself then, as if the button had come up.
+  if from.selector == "#roll" and interruption == :unheard_release { return }
+  tab = open_with([(-10, 0, 20, 4)], is_phone: true)
+  tab.press("n")
+  (saved_before, shown_before) = (saved_job(tab), figures(tab))
+  ((from_x, from_y), (to_x, to_y)) = (from.pixels(tab), to.pixels(tab))
+  if interruption == :canceled_touch {
+    tab.finger_down(css(from.selector), from_x, from_y)
+    tab.finger_move(css(to.selector), to_x, to_y)
+  } else {
+    tab.point_at(css(from.selector), from_x, from_y)
+    tab.pointer_down()
+    tab.point_at(css(to.selector), to_x, to_y)
+  }
+
+  expect figures(tab) != shown_before
+  match interruption {
+    :canceled_touch => tab.cancel_touch()
+    :unheard_release => tab.fire_event(css(from.selector), "lostpointercapture")
+    :key(key) => {
+      tab.press(key)
+      tab.pointer_up()
+    }
+  }
+
+  expect figures(tab) == shown_before and saved_job(tab) == saved_before
 }
