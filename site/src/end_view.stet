@@ -104,6 +104,7 @@ pub view EndView() {
       on.pointermove={follow(event)}
       on.pointerup={mill.end_drag(event.id)}
       on.pointercancel={mill.cancel_drag()}
+      on.lostpointercapture={mill.lose_pointer(event.id)}
     ></canvas>
     <div class="slider" on.keydown={keys.keep_arrows(event)}>
       <label for="roll">"Roll"</label>
@@ -115,6 +116,7 @@ pub view EndView() {
         value={mill.roll}
         on.input={mill.preview_roll(value)}
         on.change={mill.commit(mill.setup)}
+        on.pointercancel={mill.cancel_drag()}
       />
       <output>"{mill.roll}°"</output>
     </div>

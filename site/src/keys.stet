@@ -48,7 +48,7 @@ pub fn press(event: KeyEvent) {
   key = @listener.press(event, @usable) else return
 
   // A key in the middle of a drag only calls the drag off.
-  if mill.drag is not none { mill.cancel_drag() } else { run(key) }
+  if mill.is_dragging { mill.cancel_drag() } else { run(key) }
 }
 
 fn run(key: Key) {

@@ -58,6 +58,7 @@ pub view LongView() {
       on.pointermove={follow(event)}
       on.pointerup={@is_held = false}
       on.pointercancel={@is_held = false}
+      on.lostpointercapture={@is_held = false}
     ></canvas>
     <div class="slider" on.keydown={keys.keep_arrows(event)}>
       <label for="depth">"Look inside"</label>

@@ -36,6 +36,7 @@ var draft: Setup? = none
 
 live job = @saved.value.job(@number)
 pub live setup = @draft else @job.setup
+pub live is_dragging = @drag is not none or @setup != @job.setup
 pub live is_sawn = @job.is_sawn
 pub live roll = @setup.roll
 pub live can_undo = @history.can_undo()
@@ -155,6 +156,11 @@ pub fn drag_to(pointer: Int, to: Point) {
 
 pub fn end_drag(pointer: Int) {
   if @drag?.pointer == pointer { commit(@setup) }
+}
+
+// A pointer can go without being lifted, as when its button comes up behind a menu.
+pub fn lose_pointer(pointer: Int) {
+  if @drag?.pointer == pointer { cancel_drag() }
 }
 
 pub fn cancel_drag() {

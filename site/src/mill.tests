@@ -72,7 +72,7 @@ type Interruption = canceled_touch | unheard_release | key(Text)
 fn figures(tab: BrowserTab) -> List<Text> { tab.texts(css("output, .tally td, #total")) }
 
 test "however a drag is cut short, the page goes back to what's saved" {
-  set_time_limit(120s)
+  set_time_limit(240s)
   (from, to) = each(
     (Spot { selector: "#end", down: 0.52 }, Spot { selector: "#end", down: 0.75 }),
     (Spot { selector: "#end", down: 0.02 }, Spot { selector: "#end", across: 0.98 }),

@@ -42,6 +42,7 @@ view StockButton(stock: Stock) {
     on.pointermove={follow(event)}
     on.pointerup={mill.end_drag(event.id)}
     on.pointercancel={mill.cancel_drag()}
+    on.lostpointercapture={mill.lose_pointer(event.id)}
     on.click={
       if event.click_count == 0 or not @was_dragged { edits.add(stock.width, stock.height) }
     }
