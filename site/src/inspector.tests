@@ -1,5 +1,5 @@
 import test_tabs { css, open_tab, wait }
-import ./sawyer { chalk_four_boards, drag_on_end, saved_boards }
+import ./sawyer { chalk_four_boards, drag_on_end, open_with, saved_boards }
 
 with test_tabs
 
@@ -58,4 +58,13 @@ test "a board can be turned, copied and removed" {
   tab.click("Board 1, Plank 4 × 20")
   tab.click("Remove")
   expect saved_boards(tab) == [(-7, -8, 4, 20)] and not tab.is_visible("Remove")
+}
+
+test "a size that's typed is kept when the next thing that's clicked is the rack" {
+  set_time_limit(120s)
+  tab = open_with([(-10, 0, 20, 4)])
+  tab.press("n")
+  tab.type("Width", "12")
+  tab.click("Add Batten 7 × 4")
+  expect saved_boards(tab).size == 2 and saved_boards(tab)[0] == (-10, 0, 12, 4)
 }
