@@ -68,3 +68,33 @@ test "a size that's typed is kept when the next thing that's clicked is the rack
   tab.click("Add Batten 7 × 4")
   expect saved_boards(tab).size == 2 and saved_boards(tab)[0] == (-10, 0, 12, 4)
 }
+
+test "a size that's typed goes to its own board, whatever is pressed next" {
+  set_time_limit(240s)
+  (field, expected) = each(("Width", (-10, 10, 6, 4)), ("Height", (-10, 10, 20, 6)))
+  (target, is_touch) = each(
+    (css("#end"), true),
+    (css("#end"), false),
+    ("Add Batten 7 × 4", true),
+    ("Add Batten 7 × 4", false),
+    ("Board 2, Plank 20 × 4", true),
+    ("Next log", true),
+  )
+
+  // The second board is in the middle of the canvas, where it's pressed.
+  tab = open_with([(-10, 10, 20, 4), (-10, -2, 20, 4)], is_phone: true)
+  tab.press("n")
+  tab.type(field, "6")
+  if is_touch { tab.tap(target) } else { tab.click(target) }
+  expect saved_boards(tab)[..2] == [expected, (-10, -2, 20, 4)]
+}
+
+test "Escape throws away a size that's been typed" {
+  set_time_limit(120s)
+  tab = open_with([(-10, 10, 20, 4)])
+  tab.press("n")
+  tab.type("Width", "6")
+  for key in ["escape", "n"] { tab.press(key) }
+  tab.click("Add Batten 7 × 4")
+  expect saved_boards(tab)[0] == (-10, 10, 20, 4)
+}
