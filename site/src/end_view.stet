@@ -3,6 +3,7 @@ import browser
 import worker
 import ./edits
 import ./grips { Grip, grip_at }
+import ./inspector { enter_typed_size }
 import ./keys
 import ./mill
 import ./paint/chalk
@@ -77,9 +78,9 @@ pub view EndView() {
   }
 
   fn press(event: PointerEvent) {
-    if event.button == 0 {
-      mill.begin_drag(grip_under(event), event.id, point_on_end(event))
-    }
+    if event.button != 0 { return }
+    enter_typed_size()
+    mill.begin_drag(grip_under(event), event.id, point_on_end(event))
   }
 
   fn follow(event: PointerEvent) {

@@ -1,4 +1,5 @@
 // The board that's picked: its size, its tools, and how it would turn out.
+import browser
 import icons { Icon }
 import ./edits
 import ./mill
@@ -26,9 +27,9 @@ view Tools(number: Int, piece: Piece) {
 
   <div class="tools">
     <h2>"Board {number}"</h2>
-    <SideField label="Width" size={board.width} on.resize={edits.resize(value, board.height)}/>
+    <SideField dimension={:width} size={board.width}/>
     "×"
-    <SideField label="Height" size={board.height} on.resize={edits.resize(board.width, value)}/>
+    <SideField dimension={:height} size={board.height}/>
     "cm"
     <button class="ghost icon" aria-label="Turn" data-tip="Turn" on.click={edits.turn()}>
       <Icon name={icons.rotate_cw_square}/>
@@ -42,21 +43,39 @@ view Tools(number: Int, piece: Piece) {
   </div>
 }
 
-view SideField(label: Str, size: Int, on.resize: Side) {
-  fn enter(text: Str) {
-    if text.to_int() is some(number) and Side.of(number) is some(side) {
-      on.resize(side)
-    } else {
-      edits.complain("A side is a whole number from {min_side} to {max_side} cm.")
-    }
-  }
+table Dimension | label: Str {
+  width         | "Width"
+  height        | "Height"
+}
 
+view SideField(dimension: Dimension, size: Int) {
   <input
     type="number"
-    aria-label={label}
+    name={dimension.name}
+    aria-label={dimension.label}
     min={min_side}
     max={max_side}
     value="{size}"
-    on.change={enter(value)}
+    on.change={enter(dimension, value)}
   />
+}
+
+fn enter(dimension: Dimension, text: Str) {
+  board = mill.selected_piece?.board else return
+  if text.to_int() is some(number) and Side.of(number) is some(side) {
+    match dimension {
+      :width => edits.resize(side, board.height)
+      :height => edits.resize(board.width, side)
+    }
+  } else {
+    edits.complain("A side is a whole number from {min_side} to {max_side} cm.")
+  }
+}
+
+// A press that puts the board down removes its fields before they can report a change. So whatever
+// begins a drag calls this first.
+pub fn enter_typed_size() {
+  if mill.is_dragging { return }
+  field = document.query_selector(".inspector input:focus") else return
+  if Dimension.from_name(field.name) is some(dimension) { enter(dimension, field.value) }
 }

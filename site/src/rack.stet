@@ -1,6 +1,7 @@
 // Stock sizes, to drag onto the log or to click.
 import ./end_view { point_on_end }
 import ./edits
+import ./inspector { enter_typed_size }
 import ./mill
 
 table Stock  | label: Str      | width: Int | height: Int {
@@ -25,6 +26,7 @@ view StockButton(stock: Stock) {
   fn press(event: PointerEvent) {
     @was_dragged = false
     if event.button != 0 { return }
+    enter_typed_size()
     mill.begin_drag(:carrying(stock.width, stock.height), event.id, point_on_end(event))
   }
 
