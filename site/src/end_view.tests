@@ -1,4 +1,4 @@
-import test_tabs { css, open_blank_tab, open_tab, wait }
+import test_tabs { BrowserTab, css, open_blank_tab, open_tab, wait }
 import ./sawyer { drag_on_end, open_with, saved_boards, saved_job, saved_setup, saw_it }
 import ./wood/tree { Tree }
 
@@ -135,4 +135,21 @@ test "a touch on the Roll slider that's canceled leaves the log as it was, and i
   expect tab.is_visible("0°")
   saw_it(tab)
   expect saved_job(tab).is_sawn
+}
+
+// Touches a place on the end, and lifts the finger after it has slipped by some pixels.
+fn tap_and_slip(tab: BrowserTab, at: (F64, F64), slip: (F64, F64), rest: Duration = 50ms) {
+  cm = tab.bounding_box(css("#end")).width / 100.0
+  (x, y) = ((at.0 + 50.0) * cm, (at.1 + 50.0) * cm)
+  tab.finger_down(css("#end"), x, y)
+  wait(rest)
+  tab.finger_move(css("#end"), x + slip.0, y + slip.1)
+  tab.finger_up()
+}
+
+test "on a phone, a tap that slips by three pixels picks a board without moving it" {
+  set_time_limit(120s)
+  tab = open_with([(-10, 0, 20, 4)], is_phone: true)
+  tap_and_slip(tab, (0.0, 2.0), (3.0, 0.0))
+  expect tab.is_visible("Board 1") and saved_boards(tab) == [(-10, 0, 20, 4)]
 }
