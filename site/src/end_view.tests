@@ -153,3 +153,22 @@ test "on a phone, a tap that slips by three pixels picks a board without moving 
   tap_and_slip(tab, (0.0, 2.0), (3.0, 0.0))
   expect tab.is_visible("Board 1") and saved_boards(tab) == [(-10, 0, 20, 4)]
 }
+
+test "on a phone, no tap changes the plan or the roll, but a small move that's slower does" {
+  set_time_limit(120s)
+  tab = open_with([(-10, 0, 20, 4)], is_phone: true)
+  before = saved_setup(tab)
+
+  // These are the board, its corner, the dial and the bare wood.
+  for at in [(0.0, 2.0), (10.0, 4.0), (0.0, -48.0), (0.0, -15.0)] {
+    for slip in [(4.0, 0.0), (0.0, -9.0), (-6.0, 6.0)] {
+      tap_and_slip(tab, at, slip)
+      expect saved_setup(tab) == before
+    }
+  }
+
+  tap_and_slip(tab, (0.0, 2.0), (4.0, 0.0), rest: 400ms)
+  expect saved_boards(tab) == [(-9, 0, 20, 4)]
+  tap_and_slip(tab, (0.0, 2.0), (0.0, 11.0))
+  expect saved_boards(tab) == [(-9, 3, 20, 4)]
+}
