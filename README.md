@@ -91,6 +91,7 @@ that fails is whole again and the others are kept, and the page says so when it 
 - If another tab changes or saws the log while "Saw the log?" is open, a yes saws nothing, and the
   page says why.
 - Undo forgets its steps at a reload, a change of log, or a change that's made in another tab.
+- A finger may slip 10 pixels in the first 0.3 seconds of a touch without moving anything.
 - A drag is called off if a shortcut is pressed during it, or if the browser takes the pointer away.
 
 ## The code

@@ -14,6 +14,11 @@ import ./wood/pictures { slice_picture }
 import ./wood/point { Point }
 import ./wood/tree { core_outline, outline }
 
+// A finger can slip this far as it taps, which on a phone is a few centimeters of log. A move
+// that's as small, but is meant, takes longer.
+const tap_pixels = 10.0
+const tap_milliseconds = 300.0
+
 pub var slice_image: OffscreenCanvas? = none
 
 live core = core_outline(mill.trunk.bark)
@@ -69,6 +74,7 @@ fn cursor_for(grip: Grip) -> Literal {
 
 pub view EndView() {
   var hovered = Grip.drawing
+  var pressed_at = 0.0
 
   task repaint {
     restart on mill.setup, mill.selected, @slice_image, screen.size
@@ -79,13 +85,16 @@ pub view EndView() {
 
   fn press(event: PointerEvent) {
     if event.button != 0 { return }
+    @pressed_at = event.time_stamp
     enter_typed_size()
     mill.begin_drag(grip_under(event), event.id, point_on_end(event))
   }
 
   fn follow(event: PointerEvent) {
     if mill.drag is none { @hovered = grip_under(event) }
-    mill.drag_to(event.id, point_on_end(event))
+    may_be_tap = event.touch and event.time_stamp - @pressed_at < tap_milliseconds
+    slip = if may_be_tap { tap_pixels / event.width * log_end.end_span } else { 0.0 }
+    mill.drag_to(event.id, point_on_end(event), slip)
 
     // A board that's being drawn is picked as soon as it exists.
     is_drawing_in_vain = mill.drag?.grip == :drawing and mill.selected is none

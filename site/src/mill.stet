@@ -140,9 +140,10 @@ pub fn begin_drag(grip: Grip, pointer: Int, from: Point) {
   }
 }
 
-pub fn drag_to(pointer: Int, to: Point) {
+// `slip` is how far the pointer may have gone by accident, in centimeters.
+pub fn drag_to(pointer: Int, to: Point, slip: F64 = 0.0) {
   held = @drag else return
-  is_click = not held.has_moved and (to - held.from).length() < click_slack
+  is_click = not held.has_moved and (to - held.from).length() < max(click_slack, slip)
   if held.pointer != pointer or is_click { return }
   changed = held.grip.dragged(@job.setup, held.from, to)
   if held.grip is :drawing | :carrying(_, _) {
