@@ -1,5 +1,5 @@
 import test_tabs { css, open_tab }
-import ./sawyer { chalk_four_boards, drag_on_end, open_two_boards }
+import ./sawyer { chalk_four_boards, drag_on_end, open_two_boards, open_with }
 
 with test_tabs
 
@@ -51,4 +51,11 @@ test "a board's bar has its run and each of its knots in their places" {
       expect tab.attribute(css("tr:has([aria-current=true]) {part}"), name) == expected[i]
     }
   }
+}
+
+test "sorting by grade puts a board that misses the log last, and not among the Clear ones" {
+  set_time_limit(120s)
+  tab = open_with([(40, 40, 4, 4), (10, -12, 12, 4), (-14, -16, 22, 18)])
+  tab.click("Grade")
+  expect tab.texts(css(".tally .grade")) == ["Clear", "Rustic", "Firewood"]
 }
