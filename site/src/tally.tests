@@ -1,5 +1,5 @@
 import test_tabs { css, open_tab }
-import ./sawyer { chalk_four_boards, drag_on_end, open_two_boards, open_with }
+import ./sawyer { chalk_four_boards, drag_on_end, full_plan, open_two_boards, open_with }
 
 with test_tabs
 
@@ -58,4 +58,23 @@ test "sorting by grade puts a board that misses the log last, and not among the 
   tab = open_with([(40, 40, 4, 4), (10, -12, 12, 4), (-14, -16, 22, 18)])
   tab.click("Grade")
   expect tab.texts(css(".tally .grade")) == ["Clear", "Rustic", "Firewood"]
+}
+
+// Where a cell belongs in its column, going only by what it says.
+fn place_of(cell: Str) -> Int {
+  if ["Clear", "Select", "Common", "Rustic", "Firewood"].find(cell) is some(place) { return place }
+  cell.replace("$", "").cut(' ').0.to_int() else panic("the cell starts with a number")
+}
+
+test "each column sorts both ways by what it shows" {
+  set_time_limit(120s)
+  tab = open_with(full_plan + [(40, 40, 4, 4), (-4, 30, 8, 4), (24, -30, 8, 20)])
+  for i, heading in ["Board", "Length", "Grade", "Price"] {
+    cells = css(".tally td:nth-child({i + 1})")
+    in_order = tab.texts(cells).map(cell => place_of(cell)).sorted()
+    tab.click(heading)
+    expect tab.texts(cells).map(cell => place_of(cell)) == in_order
+    tab.click(heading)
+    expect tab.texts(cells).map(cell => place_of(cell)) == in_order.reversed()
+  }
 }
