@@ -2,6 +2,7 @@
 import fields
 import extra/data_table { column }
 import ./mill
+import ./rules/grades { Grade }
 import ./rules/lumber { Piece }
 import ./wood/shape { log_length }
 import ./words { GradeBadge, money, name_of }
@@ -15,7 +16,7 @@ live lines = List.filled_by(mill.pieces.size, index => {
   Line {
     number: index + 1,
     length: piece.run.length(),
-    grade: Int(piece.grade),
+    grade: if piece.is_firewood() { Grade.all.size } else { Int(piece.grade) },
     dollars: piece.dollars,
   }
 })
