@@ -1,5 +1,5 @@
 import test_tabs { open_tab, wait }
-import ./sawyer { drag_on_end, hold, saved_boards, saved_setup }
+import ./sawyer { drag_on_end, hold, open_with, saved_boards, saved_setup }
 
 with test_tabs
 
@@ -60,4 +60,20 @@ test "another tab's change calls off a drag, and can't be undone from this one" 
   wait(1s)
   tab.pointer_up()
   expect saved_boards(tab) == [] and tab.is_disabled("Undo")
+}
+
+test "a key that would take a side past its limit names the limit, and doesn't blame the room" {
+  set_time_limit(120s)
+  (board, key) = each(
+    ((0, 0, 2, 4), "shift+left"),
+    ((0, 0, 4, 2), "shift+up"),
+    ((-30, 0, 60, 4), "shift+right"),
+    ((0, -30, 4, 60), "shift+down"),
+  )
+
+  tab = open_with([board])
+  tab.press("n")
+  tab.press(key)
+  expect tab.is_visible("A side is a whole number from 2 to 60 cm.")
+  expect saved_boards(tab) == [board]
 }
