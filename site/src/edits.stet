@@ -1,7 +1,7 @@
 // The changes that buttons and keys make to the plan. Each one says so if it can't be made.
 import widgets/toasts
 import ./mill
-import ./rules/board { Board, board_at }
+import ./rules/board { Board, Side, board_at, max_side, min_side }
 import ./rules/fitting { Wish, nearest_place, resized, wish_around, wish_for }
 import ./rules/plan { Plan, max_boards }
 import ./rules/yard { Setup }
@@ -30,6 +30,8 @@ fn add_near(wish: Wish) {
 
 pub fn complain_of_full_saw() { complain("The saw takes at most {max_boards} boards.") }
 
+pub fn complain_of_side() { complain("A side is a whole number from {min_side} to {max_side} cm.") }
+
 pub fn duplicate() {
   if mill.selected_piece is some(piece) { add_near(wish_for(piece.board)) }
 }
@@ -54,7 +56,11 @@ pub fn nudge(across: Int, down: Int) {
 
 pub fn resize(width: Int, height: Int) {
   index = mill.selected else return
-  put_in_place(resized(mill.setup.plan, index, width, height), "be {width} × {height}")
+  if Side.of(width) is none or Side.of(height) is none {
+    complain_of_side()
+  } else {
+    put_in_place(resized(mill.setup.plan, index, width, height), "be {width} × {height}")
+  }
 }
 
 // Stands a flat board on its edge, or lays it down again.

@@ -3,7 +3,7 @@ import browser
 import icons { Icon }
 import ./edits
 import ./mill
-import ./rules/board { Side, max_side, min_side }
+import ./rules/board { max_side, min_side }
 import ./rules/lumber { Piece }
 import ./words { verdict }
 
@@ -62,13 +62,10 @@ view SideField(dimension: Dimension, size: Int) {
 
 fn enter(dimension: Dimension, text: Str) {
   board = mill.selected_piece?.board else return
-  if text.to_int() is some(number) and Side.of(number) is some(side) {
-    match dimension {
-      :width => edits.resize(side, board.height)
-      :height => edits.resize(board.width, side)
-    }
-  } else {
-    edits.complain("A side is a whole number from {min_side} to {max_side} cm.")
+  match (dimension, text.to_int()) {
+    (:width, some(width)) => edits.resize(width, board.height)
+    (:height, some(height)) => edits.resize(board.width, height)
+    (_, none) => edits.complain_of_side()
   }
 }
 
