@@ -76,7 +76,7 @@ that fails is whole again and the others are kept, and the page says so when it 
   Clear board.
 - **The drawings,** by reading pixels back on a few logs. That covers the laid-out faces and ends,
   both ways up, the knots' arrows, the boards and knots in the glass log, the dashed line, and the
-  sides of the boards that leave the saw.
+  sides and tops of the boards that leave the saw.
 - Where a dragged board comes to rest, the totals and the ranks.
 - The rest of the page: gestures, keys, undo, saving, two tabs, a phone's width, and the figures that
   it shows. After every step of those tests, a `tested claim` checks that a sawn log is shown as it

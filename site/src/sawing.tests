@@ -50,13 +50,13 @@ test "someone who has asked for less motion goes straight to the lumber" {
   expect start_sawing(is_motion_reduced: true).is_visible("The lumber")
 }
 
-// The right side of a sawn board, as a corner and two edges. The board has drifted outward by three
-// quarters of `middle`, and its side is shaded by a fifth.
-data Side { corner: Point3, along: Point3, across: Point3, middle: Point }
+// A side of a sawn board, as a corner and two edges. The board has drifted outward by three
+// quarters of `middle`, and its right side is shaded by a fifth.
+data Side { corner: Point3, along: Point3, across: Point3, middle: Point, light: F64 = 0.8 }
 
 // The average difference in green between 30 pixels and the wood that each should show.
-fn Side.mismatch(self, tab: BrowserTab, grain: Grain) -> F64 {
-  cm = tab.bounding_box(css("#saw")).width.round() / camera.long_span
+fn Side.mismatch(self, tab: BrowserTab, grain: Grain, pixel_ratio: F64 = 1.0) -> F64 {
+  cm = tab.bounding_box(css("#saw")).width.round() * pixel_ratio / camera.long_span
   drawn = camera.project(@corner + (@middle * 0.75).at_depth(0.0)) + Point { y: headroom }
   (along, across) = (
     camera.project(@along) - camera.project(Point3 {}),
@@ -76,16 +76,16 @@ fn Side.mismatch(self, tab: BrowserTab, grain: Grain) -> F64 {
         + @along * ((at.x * across.y - at.y * across.x) / area)
         + @across * ((along.x * at.y - along.y * at.x) / area)
       wood = wood_at(grain, 125, place.x, place.y, place.z) else panic("the side is in the wood")
-      green += wood.g * 0.8 / 16.0
+      green += wood.g * @light / 16.0
     }
 
-    total += (F64(tab.color_at(css("#saw"), pixel.x + 0.5, pixel.y + 0.5).g) - green).abs()
+    middle = (pixel + Point { x: 0.5, y: 0.5 }) / pixel_ratio
+    total += (F64(tab.color_at(css("#saw"), middle.x, middle.y).g) - green).abs()
   }
 
   total / 30.0
 }
 
-// A top is seen so nearly edge on that its pixels depend on how the browser shrinks a picture.
 test "each board leaves the saw with its own wood on its side" {
   set_time_limit(120s)
   tab = open_two_boards()
@@ -106,4 +106,21 @@ test "each board leaves the saw with its own wood on its side" {
 
   grain = Grain(Tree(8765))
   expect flat_side.mismatch(tab, grain) < 8.0 and upright_side.mismatch(tab, grain) < 8.0
+}
+
+// A top is seen so nearly edge on that it takes a dense screen to show its rings.
+test "a board leaves the saw with its own wood on its top" {
+  set_time_limit(120s)
+  tab = open_two_boards()
+  tab.resize(1280, 800, pixel_ratio: 5.0)
+  saw_it(tab)
+  top = Side {
+    corner: Point3 { x: -26.0, y: -10.0, z: 186.0 },
+    along: Point3 { z: 214.0 },
+    across: Point3 { x: 20.0 },
+    middle: Point { x: -16.0, y: -6.5 },
+    light: 1.0,
+  }
+
+  expect top.mismatch(tab, Grain(Tree(8765)), pixel_ratio: 5.0) < 8.0
 }
