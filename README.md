@@ -28,6 +28,13 @@ The page is written in Stet, whose pages are experimental. It has only been trie
 - *Does a knot count if it's in the part that the bark trims off?* No. One that's buried inside the
   usable length does, even if no face shows it.
 - *Which run is kept if two are equally long?* The one nearer the butt.
+- *Should saves outlast a crash?* They don't have to now, so a browser that's killed can lose the
+  last minute's work, sawing included. Stet's `:unsent` storage would keep it. But every save would
+  have to move there, and an old tab or a rollback wouldn't see the logs that were sawn since.
+- *Should a log be sawn if that can't be saved?* It is, with a notice, and it's whole again at the
+  next visit. Refusing would keep to one try, but nobody whose storage is full could play.
+- *Should a wiped plan always be recoverable?* "Wipe off" doesn't ask, and only Undo brings the plan
+  back. Undo forgets its steps at a reload, a change of log, or a change to any log in another tab.
 
 ## The rules, and what's proved
 
@@ -38,11 +45,11 @@ The page is written in Stet, whose pages are experimental. It has only been trie
 | A board's size and place are whole centimeters, and any two boards in a plan are at least the blade's 1 cm apart. The rules only refuse a board if the saw can't cut that size there, if it would touch another, or if it's a forty-first. | board.stet, plan.stet |
 | All along a board's usable length, its whole outline and everything within it is inside the bark. No longer stretch of the log is, and nor is an equal one nearer the butt. | bark.stet, runs.stet |
 | A board's knots are exactly those that share a point with it, once it's trimmed to that length. Its grade comes from those alone, and it's Clear just when there are none. The spot that's chosen for a knot's mark is a part of that knot that meets the board. | knots.stet, grades.stet, lumber.stet |
-| A board fetches what the price list says for its size, length and grade. Of two boards of one size, the longer or the better graded never fetches less, and one under a meter fetches nothing. | prices.stet |
+| A board fetches what the price list says for its size, length and grade. Making it longer or better graded, with nothing else changed, never lowers its price. One under a meter fetches nothing. | prices.stet |
 | The setup that's worked out for a drag has lost no board, and moved none but the one that's held. Only a drag that rolls the log changes its roll. | site/src/grips.stet |
-| Nothing that the yard does changes a sawn log's roll or plan, or makes it whole again. It saws a log just when that's unsawn, has boards, and still has the roll and plan that the call names. The next log that it offers is unsawn, if any is. | yard.stet |
+| Setting up or sawing a log never changes a sawn log's roll or plan, or makes it whole again. A log is sawn just when it's unsawn, has boards, and still has the roll and plan that the call names. The next log that's offered is unsawn, if any is. | yard.stet |
 | The page saws a log only by way of `saw` in till.stet, and only after a yes to a question. | site/src/app.stet |
-| Only three short functions in mill.stet write to the browser's storage, and `Yard.new` is only called for the default that stands in while nothing is saved. | site/src/app.stet |
+| Only three short functions in mill.stet write to the browser's storage. | site/src/app.stet |
 
 ### Where the proofs stop
 
@@ -52,9 +59,12 @@ The page is written in Stet, whose pages are experimental. It has only been trie
 - The last two rest on Stet's model of a page, which is experimental. They don't say that the plan
   that's sawn is the one that the question described, or that those three functions save the right
   thing. Both are tested, with two tabs and with a tab that hasn't heard of another's save.
-- One try is only as good as the browser's storage. If that's cleared or damaged, or is too full to
-  record the sawing, the log is whole again at the next visit. It has no lock either, so of two tabs
-  that save within a few milliseconds, one may undo the other.
+- They say what a drag leaves alone, but not what it does. Code that ignored every drag would
+  meet them, and only the tests would catch it.
+- One try is only as good as the browser's storage, and reading that back is only tested. If it's
+  cleared, damaged or full, or the browser is killed just after the sawing, the log is whole again at
+  the next visit. It has no lock either, so of two tabs that save within a few milliseconds, one may
+  undo the other.
 
 Each time that a saved log is read, its boards are checked for whole sizes and the blade's gap. A log
 that fails is whole again and the others are kept, and the page says so when it opens.
@@ -78,9 +88,9 @@ that fails is whole again and the others are kept, and the page says so when it 
   both ways up, the knots' arrows, the boards and knots in the glass log, the dashed line, and the
   sides and tops of the boards that leave the saw.
 - Where a dragged board comes to rest, the totals and the ranks.
-- The rest of the page: gestures, keys, undo, saving, two tabs, a phone's width, and the figures that
-  it shows. After every step of those tests, a `tested claim` checks that a sawn log is shown as it
-  was saved.
+- The rest of the page: gestures, drags that are cut short, keys, undo, saving, damaged saves, two
+  tabs, a phone's width, and the figures that it shows. After every step of those tests, a
+  `tested claim` checks that a sawn log is shown as it was saved.
 
 ## Other things that a player would notice
 
@@ -90,7 +100,7 @@ that fails is whole again and the others are kept, and the page says so when it 
 - A log with no boards on it can't be sawn.
 - If another tab changes or saws the log while "Saw the log?" is open, a yes saws nothing, and the
   page says why.
-- Undo forgets its steps at a reload, a change of log, or a change that's made in another tab.
+- Each tab has its own log, but a reload goes to the one that was last opened in any tab.
 - A finger may slip 10 pixels in the first 0.3 seconds of a touch without moving anything.
 - A drag is called off if a shortcut is pressed during it, or if the browser takes the pointer away.
 

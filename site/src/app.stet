@@ -20,8 +20,11 @@ import ./till { Till }
 claim before Yard.saw(_, _, _) { dialog.confirm returned true }
 claim never uses Yard.saw except [till.saw]
 
-// These three are all that write to the browser's storage, and nothing starts the yard over.
+// These three are all that write to the browser's storage.
 claim never uses Storage.set except [mill.save, mill.saw, mill.remember]
+
+// Yard.new is only for the default that stands in while nothing is saved. Reading text makes a Yard
+// too, which this doesn't cover.
 claim never uses Yard.new except [mill.saved]
 
 view Page() {
