@@ -30,7 +30,9 @@ fn add_near(wish: Wish) {
 
 pub fn complain_of_full_saw() { complain("The saw takes at most {max_boards} boards.") }
 
-pub fn complain_of_side() { complain("A side is a whole number from {min_side} to {max_side} cm.") }
+pub fn complain_of_side() {
+  complain("A side is a whole number from {min_side} to {max_side} cm.")
+}
 
 pub fn duplicate() {
   if mill.selected_piece is some(piece) { add_near(wish_for(piece.board)) }
