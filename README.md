@@ -6,10 +6,12 @@ out with the grain that its rings really give it.
 
 - **Add a board** by dragging a size from the rack, or by drawing on the wood. Drag it to move it,
   and drag a corner to resize it.
+- **Cut to order.** Each log has three orders, which pay a bonus. Click or drag one to add a board of
+  its size.
 - **Roll the log** by dragging its bark or the dial. The boards stay square to the saw.
 - **Look inside** by dragging along the glass log. On the end, a board inside the dashed line runs
   the whole 4 m, and the streaks are knots.
-- **Rules and prices** has the grades, the price list and the keys.
+- **Rules and prices** has the grades, the orders' rules, the price list and the keys.
 
 The page is written in Stet, whose pages are experimental. It has only been tried in Chromium.
 
@@ -17,6 +19,47 @@ The page is written in Stet, whose pages are experimental. It has only been trie
     stet prove          # proves the claims
     stet test           # runs the tests, and needs Chromium
     stet release        # writes the site to site/dist
+
+## Grades and prices
+
+A sound knot in a board's usable length is one point, and a dead one is two. No points is **Clear**,
+1 or 2 is **Select**, 3 to 5 is **Common**, and more is **Rustic**.
+
+| For a cubic meter | Size | Clear | Select | Common | Rustic |
+|-|-|-:|-:|-:|-:|
+| Wide plank | Under 8 cm thick, 25 or more wide | $2,000 | $1,400 | $700 | $300 |
+| Plank | Under 8 cm thick, 12 to 24 wide | $1,500 | $1,000 | $550 | $250 |
+| Beam | 8 cm thick or more | $1,100 | $900 | $750 | $550 |
+| Batten | Anything smaller | $700 | $450 | $250 | $100 |
+
+A board under 250 cm is half price, and one under 100 cm is firewood, which fetches nothing. Each
+price is rounded down to whole dollars. The species changes the look, and not the price.
+
+## Orders
+
+Each log has three orders, A, B and C, which are the same for everyone. All three can always be
+filled at once, and one of them wants Select or better.
+
+- **An order** names its use, and gives a count of boards (1 to 4), an exact thickness, a least width,
+  a least length (100 cm or more), the worst grade that it takes, and a bonus ($30 to $90). Thickness
+  is a board's shorter side, whichever way up it stands. Length and grade are the tally's.
+- **It pays its bonus** only when it has all its boards. Every board fetches its list price too.
+- **The boards are shared out** so that the bonuses add up to the most, and none goes to two orders. A
+  tie favors the first order, and then the second. An order that isn't filled takes no boards.
+- **The ranks** go by the total, with the bonuses. They start at $150, $300, $450 and $575 for any log,
+  though some logs are kinder than others. The last, Master sawyer, also needs all three orders.
+- **The old sawyer's plan** is a roll and boards that would have filled all three. It can be seen once
+  the log is sawn, and never before.
+- **A log that was sawn before there were orders** has none, and no old sawyer's plan. It keeps its
+  receipt and its rank, even Master sawyer.
+
+## Limits
+
+- **A crash can lose work.** A browser that's killed can lose the last minute's saves, sawing included.
+- **With storage full,** a log is still sawn, with a notice, and it's whole again at the next visit.
+- **Storage has no lock,** so of two tabs that save within a few milliseconds, one may undo the other.
+- **"Wipe off" doesn't ask,** and only Undo brings the plan back. Undo forgets its steps at a reload, a
+  change of log, or a change to any log in another tab.
 
 ## Questions that the brief leaves open
 
@@ -28,13 +71,6 @@ The page is written in Stet, whose pages are experimental. It has only been trie
 - *Does a knot count if it's in the part that the bark trims off?* No. One that's buried inside the
   usable length does, even if no face shows it.
 - *Which run is kept if two are equally long?* The one nearer the butt.
-- *Should saves outlast a crash?* They don't have to now, so a browser that's killed can lose the
-  last minute's work, sawing included. Stet's `:unsent` storage would keep it. But every save would
-  have to move there, and an old tab or a rollback wouldn't see the logs that were sawn since.
-- *Should a log be sawn if that can't be saved?* It is, with a notice, and it's whole again at the
-  next visit. Refusing would keep to one try, but nobody whose storage is full could play.
-- *Should a wiped plan always be recoverable?* "Wipe off" doesn't ask, and only Undo brings the plan
-  back. Undo forgets its steps at a reload, a change of log, or a change to any log in another tab.
 
 ## The rules, and what's proved
 
@@ -62,9 +98,7 @@ The page is written in Stet, whose pages are experimental. It has only been trie
 - They say what a drag leaves alone, but not what it does. Code that ignored every drag would
   meet them, and only the tests would catch it.
 - One try is only as good as the browser's storage, and reading that back is only tested. If it's
-  cleared, damaged or full, or the browser is killed just after the sawing, the log is whole again at
-  the next visit. It has no lock either, so of two tabs that save within a few milliseconds, one may
-  undo the other.
+  cleared or damaged, the log is whole again at the next visit. See Limits too.
 
 Each time that a saved log is read, its boards are checked for whole sizes and the blade's gap. A log
 that fails is whole again and the others are kept, and the page says so when it opens.
@@ -95,8 +129,6 @@ that fails is whole again and the others are kept, and the page says so when it 
 ## Other things that a player would notice
 
 - A side is from 2 to 60 cm, and the saw reaches 48 cm from the middle of the butt.
-- Each price is rounded down to whole dollars. The species changes the look, and not the price.
-- The ranks start at $150, $300, $450 and $575 for any log, though some logs are kinder than others.
 - A log with no boards on it can't be sawn.
 - If another tab changes or saws the log while "Saw the log?" is open, a yes saws nothing, and the
   page says why.
