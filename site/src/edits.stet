@@ -6,13 +6,12 @@ import ./rules/fitting { Wish, nearest_place, resized, wish_around, wish_for }
 import ./rules/plan { Plan, max_boards }
 import ./rules/yard { Setup }
 import ./wood/point { whole }
-import ./wood/tree { turn_of }
 
 fn commit(plan: Plan) { mill.commit(Setup { ..mill.setup, plan }) }
 
-// Puts a new board as near to the heart as there's room. That's off center, since the log bends.
+// Puts a new board as near to the heart as there's room.
 pub fn add(width: Int, height: Int) {
-  heart = (mill.tree.shape.middle(200.0) / 2.0).turned(turn_of(mill.roll))
+  heart = mill.tree.heart(mill.roll)
   add_near(wish_around(whole(heart.x), whole(heart.y), width, height))
 }
 

@@ -10,9 +10,9 @@ import ./pictures { slice_picture }
 import ./species { species_of }
 import ./tree { Tree }
 
-type Fingerprint { value: u64 = 0 }
+pub data Fingerprint { value: u64 = 0 }
 
-fn Fingerprint.add(edit self, numbers: [Int]) {
+pub fn Fingerprint.add(edit self, numbers: [Int]) {
   for number in numbers {
     @value = splitmix.mix((@value +% splitmix.increment) ^ u64.wrap(number))
   }

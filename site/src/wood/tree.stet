@@ -48,6 +48,11 @@ pub fn Tree.rolled(self, degrees: Int) -> Trunk {
   Trunk { bark: Bark { directions, slices: @slices }, knots }
 }
 
+// The middle of the wood that runs the whole length. That's off center, since the log bends.
+pub fn Tree.heart(self, degrees: Int) -> Point {
+  (@shape.middle(200.0) / 2.0).turned(turn_of(degrees))
+}
+
 // All the wood inside the bark.
 pub fn Tree.cubic_cm(self) -> F64 {
   bark = @rolled(0).bark
