@@ -4,7 +4,7 @@ import storage
 import extra/undo
 import widgets/toasts
 import ./grips { Grip }
-import ./rules/lumber { total_dollars }
+import ./rules/takings { takings_of }
 import ./rules/yard { Degrees, LogNumber, Setup, Yard, read_yard }
 import ./wood/grain { Grain }
 import ./wood/point { Point }
@@ -48,7 +48,8 @@ pub live grain = Grain(@tree)
 pub live trunk = @tree.rolled(@roll)
 pub live branches = @tree.branches.map(branch => branch.turned(turn_of(@roll)))
 pub live pieces = @setup.plan.boards.map(board => @trunk.cut(board))
-pub live dollars = total_dollars(@pieces)
+pub live takings = takings_of(@pieces, none)
+pub live dollars = @takings.total()
 pub live selected_piece = if @selected is some(index) { @pieces.get(index) } else { none }
 
 // What's shown of a sawn log is what was sawn, and never a drag that was left unfinished.

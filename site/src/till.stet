@@ -2,7 +2,7 @@
 import widgets/dialog
 import widgets/toasts
 import ./mill
-import ./rules/ranks { Rank, next_rank, rank_for }
+import ./rules/ranks { Rank, next_rank }
 import ./sawing
 import ./words { money }
 
@@ -35,7 +35,7 @@ fn saw() {
 }
 
 pub view Standing() {
-  rank = rank_for(mill.dollars)
+  rank = mill.takings.rank()
 
   <div class="standing">
     <p>
