@@ -9,7 +9,7 @@ const plank = `{"left":-10,"top":0,"width":20,"height":4}`
 
 fn saved_log(number: Int, boards: Str, roll: Str = "30", is_sawn: Str = "true") -> Text {
   chalked = "\{\"roll\":{roll},\"plan\":\{\"boards\":[{boards}]}}"
-  "[{number},\{\"setup\":{chalked},\"is_sawn\":{is_sawn}}]"
+  "[{number},\{\"setup\":{chalked},\"is_sawn\":{is_sawn},\"is_sawn_to_order\":false}]"
 }
 
 fn saved_yard(logs: [Text]) -> Text { "\{\"jobs\":[{logs.join(",")}]}" }

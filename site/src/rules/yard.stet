@@ -11,8 +11,11 @@ pub type Degrees = Int where 0 <= it < 360
 pub data Setup { roll: Degrees = 0, plan: Plan = Plan() }
 pub Setup is Json
 
-pub data Job { setup: Setup = Setup {}, is_sawn: Bool = false }
+// The first release had no orders, and its saves don't have `is_sawn_to_order`.
+pub data Job { setup: Setup = Setup {}, is_sawn: Bool = false, is_sawn_to_order: Bool = false }
 pub Job is Json
+
+pub fn Job.has_orders(self) -> Bool { not @is_sawn or @is_sawn_to_order }
 
 pub type Yard { jobs: Map<Int, Job> }
   // A method that's added later has to leave the sawn logs alone too, and can't saw one itself.
@@ -73,10 +76,11 @@ pub fn Yard.saw(edit self, number: LogNumber, agreed: Setup) -> ignorable Bool {
   claim result == (not before.is_sawn and before.setup == agreed and agreed.plan.boards.size > 0)
   claim @job(number).setup == before.setup
   claim @job(number).is_sawn == (before.is_sawn or result)
+  claim @job(number).has_orders() == before.has_orders()
   claim every other: Int { other == number or @job(other) == (old self).job(other) }
 
   job = @job(number)
   if job.is_sawn or job.setup != agreed or agreed.plan.boards.is_empty() { return false }
-  @jobs[number] = Job { ..job, is_sawn: true }
+  @jobs[number] = Job { ..job, is_sawn: true, is_sawn_to_order: true }
   true
 }
