@@ -8,6 +8,7 @@
   --panel: #231c16;
   --line: #3d3228;
   --amber: #f0a94b;
+  --filled: #6fdc9a;
   background: var(--floor);
 }
 
@@ -43,7 +44,7 @@ canvas { display: block; width: 100%; }
 .bench {
   --bench-height: max(100dvh - 3.6rem, 36rem);
   display: grid;
-  grid-template-columns: 6.5rem minmax(0, 1fr) clamp(27rem, 41vw, 44rem);
+  grid-template-columns: clamp(11rem, 15vw, 14rem) minmax(0, 1fr) clamp(27rem, 41vw, 44rem);
   gap: 1rem;
   width: 100%;
   max-width: 115rem;
@@ -52,27 +53,59 @@ canvas { display: block; width: 100%; }
   padding: 1rem 1.25rem;
 }
 
-.rack { display: grid; gap: 0.5rem; align-content: center; }
+.supplies { display: grid; gap: 0.6rem; align-content: safe center; overflow-y: auto; }
+.orders { display: grid; gap: 0.3rem; }
+.orders h2 { margin: 0; font-size: 1.1rem; }
+.rack { display: grid; grid-template-columns: repeat(3, minmax(0, 1fr)); gap: 0.3rem; }
 
-.rack button {
+.board-source {
   display: grid;
   gap: 0;
-  justify-items: center;
-  padding: 0.4rem 0.25rem;
   border: 1px solid var(--line);
   border-radius: var(--radius);
   background: var(--panel);
   font-size: 0.8rem;
   line-height: 1.25;
-  text-align: center;
   cursor: grab;
   touch-action: none;
   user-select: none;
 }
 
-.rack button:hover { border-color: var(--amber); }
+.board-source:hover { border-color: var(--amber); }
+.board-source:focus-visible { outline-offset: -2px; }
+
+.rack button {
+  align-content: space-between;
+  justify-items: center;
+  padding: 0.3rem 0.1rem;
+  font-size: 0.7rem;
+  text-align: center;
+}
+
 .rack svg { width: 100%; max-width: 4rem; height: auto; fill: #e3b87c; }
-.rack small { color: var(--muted-foreground); }
+.rack small { font-size: inherit; color: var(--muted-foreground); }
+
+/* An order stays readable when the saw is full, and keeps its height as a drag changes its words. */
+.orders button { grid-template-columns: 1fr auto; gap: 0.1rem 0.3rem; padding: 0.35rem 0.5rem; opacity: 1; }
+.orders :is(.terms, .progress) { grid-column: 1 / -1; }
+.terms span { display: inline-block; }
+.orders .progress { min-height: 2lh; color: var(--muted-foreground); }
+.orders .filled { border-color: var(--filled); }
+.filled .progress { color: var(--filled); }
+.purpose { display: flex; gap: 0.4rem; align-items: center; white-space: nowrap; }
+.bonus { align-self: center; color: var(--amber); }
+
+.order-tag {
+  display: inline-grid;
+  flex: none;
+  place-items: center;
+  width: 1.15rem;
+  height: 1.15rem;
+  border-radius: 0.25rem;
+  background: var(--amber);
+  color: var(--floor);
+  font: 700 0.72rem var(--font-sans);
+}
 
 .end-view {
   display: grid;
@@ -267,8 +300,7 @@ canvas { display: block; width: 100%; }
     padding: 0.6rem 0.75rem;
   }
 
-  .rack { grid-template-columns: repeat(6, minmax(0, 1fr)); gap: 0.3rem; }
-  .rack button { align-content: space-between; font-size: 0.7rem; }
+  .rack { grid-template-columns: repeat(6, minmax(0, 1fr)); }
   .end-view { width: min(100%, 85dvh); }
   .side-panel { overflow: clip; }
   .tally { flex: none; }

@@ -10,6 +10,7 @@ import ./keys
 import ./log_picker { LogPicker }
 import ./long_view { LongView }
 import ./mill
+import ./order_list { OrderList }
 import ./outfeed { Outfeed }
 import ./rack { Rack }
 import ./rules/yard { Yard }
@@ -61,7 +62,7 @@ view PlanButtons() {
 
 view Bench() {
   <main class="bench">
-    <Rack/>
+    <div class="supplies"><OrderList/><Rack/></div>
     <EndView/>
     <div class="side-panel">
       <LongView/>

@@ -4,6 +4,7 @@ import storage
 import extra/undo
 import widgets/toasts
 import ./grips { Grip }
+import ./order_book { order_book_for }
 import ./rules/takings { takings_of }
 import ./rules/yard { Degrees, LogNumber, Setup, Yard, read_yard }
 import ./wood/grain { Grain }
@@ -38,6 +39,7 @@ live job = @saved.value.job(@number)
 pub live setup = @draft else @job.setup
 pub live is_dragging = @drag is not none or @setup != @job.setup
 pub live is_sawn = @job.is_sawn
+live has_orders = @job.has_orders()
 pub live roll = @setup.roll
 pub live can_undo = @history.can_undo()
 pub live can_redo = @history.can_redo()
@@ -48,7 +50,8 @@ pub live grain = Grain(@tree)
 pub live trunk = @tree.rolled(@roll)
 pub live branches = @tree.branches.map(branch => branch.turned(turn_of(@roll)))
 pub live pieces = @setup.plan.boards.map(board => @trunk.cut(board))
-pub live takings = takings_of(@pieces, none)
+live order_book = if @has_orders { order_book_for(@tree) } else { none }
+pub live takings = takings_of(@pieces, @order_book?.orders)
 pub live dollars = @takings.total()
 pub live selected_piece = if @selected is some(index) { @pieces.get(index) } else { none }
 

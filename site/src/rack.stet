@@ -20,34 +20,10 @@ pub view Rack() {
 }
 
 view StockButton(stock: Stock) {
-  // The browser sends a click after a drag too, which mustn't add a second board.
-  var was_dragged = false
-
-  fn press(event: PointerEvent) {
-    @was_dragged = false
-    if event.button != 0 { return }
-    enter_typed_size()
-    mill.begin_drag(:carrying(stock.width, stock.height), event.id, point_on_end(event))
-  }
-
-  fn follow(event: PointerEvent) {
-    mill.drag_to(event.id, point_on_end(event))
-    is_outside = not (0.0 <= event.x <= event.width and 0.0 <= event.y <= event.height)
-    if is_outside { @was_dragged = true }
-  }
-
-  <button
-    class="plain"
+  <BoardSource
+    width={stock.width}
+    height={stock.height}
     aria-label="Add {stock.label} {stock.width} × {stock.height}"
-    disabled={mill.setup.plan.is_full() and mill.drag is none}
-    on.pointerdown={press(event)}
-    on.pointermove={follow(event)}
-    on.pointerup={mill.end_drag(event.id)}
-    on.pointercancel={mill.cancel_drag()}
-    on.lostpointercapture={mill.lose_pointer(event.id)}
-    on.click={
-      if event.click_count == 0 or not @was_dragged { edits.add(stock.width, stock.height) }
-    }
   >
     <svg viewBox="-14 -8 28 16" aria-hidden="true">
       <rect
@@ -59,5 +35,38 @@ view StockButton(stock: Stock) {
     </svg>
     <span>{stock.label}</span>
     <small>"{stock.width} × {stock.height}"</small>
+  </BoardSource>
+}
+
+// A button that adds a board of this size, when it's clicked or dragged onto the log.
+pub view BoardSource(width: Int, height: Int, children: view(), ...button) {
+  // The browser sends a click after a drag too, which mustn't add a second board.
+  var was_dragged = false
+
+  fn press(event: PointerEvent) {
+    @was_dragged = false
+    if event.button != 0 { return }
+    enter_typed_size()
+    mill.begin_drag(:carrying(width, height), event.id, point_on_end(event))
+  }
+
+  fn follow(event: PointerEvent) {
+    mill.drag_to(event.id, point_on_end(event))
+    is_outside = not (0.0 <= event.x <= event.width and 0.0 <= event.y <= event.height)
+    if is_outside { @was_dragged = true }
+  }
+
+  <button
+    class="plain board-source"
+    disabled={mill.setup.plan.is_full() and mill.drag is none}
+    on.pointerdown={press(event)}
+    on.pointermove={follow(event)}
+    on.pointerup={mill.end_drag(event.id)}
+    on.pointercancel={mill.cancel_drag()}
+    on.lostpointercapture={mill.lose_pointer(event.id)}
+    on.click={if event.click_count == 0 or not @was_dragged { edits.add(width, height) }}
+    ...
+  >
+    children()
   </button>
 }

@@ -90,6 +90,17 @@ pub const full_plan: List<(Int, Int, Int, Int)> = [
   (-12, 19, 18, 5),
 ]
 
+// The first log's orders are for two fence rails, a cabinet side and a mantelpiece. At this roll,
+// these boards fill all three.
+pub const roll_to_order = 134
+
+pub const plan_to_order: List<(Int, Int, Int, Int)> = [
+  (23, -16, 3, 28),
+  (-1, -9, 3, 15),
+  (-5, -9, 3, 15),
+  (3, -8, 19, 12),
+]
+
 pub fn saw_it(tab: BrowserTab) {
   tab.click("Saw the log")
   tab.click("Saw it")

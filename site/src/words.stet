@@ -1,6 +1,8 @@
-// How a board is described, wherever it's shown.
+// How a board or an order is described, wherever it's shown.
 import ./rules/lumber { Piece }
+import ./rules/orders { Order }
 import ./rules/prices { firewood_under, kind_of, short_under }
+import ./rules/takings { Outcome }
 import ./wood/shape { log_length }
 
 pub fn money(dollars: Int) -> Text { "${dollars.with_commas()}" }
@@ -42,3 +44,39 @@ pub view GradeBadge(piece: Piece) {
     {grade_label(piece)}
   </span>
 }
+
+// As in "2, 3 and 6".
+fn listed(items: [Text]) -> Text {
+  if items.size < 2 { return items.join("") }
+  "{items[..items.size - 1].join(", ")} and {items[items.size - 1]}"
+}
+
+pub view Terms(order: Order) {
+  grade = match order.worst_grade {
+    :clear => "Clear"
+    :rustic => "any grade"
+    else => "{order.worst_grade.label} or better"
+  }
+
+  <span class="terms">
+    <span>"{order.count.with_noun("board", "boards")}, {order.thickness} cm thick,"</span>
+    " "
+    <span>"{order.least_width}+ wide, {order.least_length}+ long,"</span>
+    " "
+    <span>{grade}</span>
+  </span>
+}
+
+pub fn progress(outcome: Outcome) -> Text {
+  if outcome.is_filled() {
+    noun = if outcome.boards.size == 1 { "board" } else { "boards" }
+    return "Filled by {noun} {listed(outcome.boards.map(board => "{board + 1}"))}"
+  }
+
+  suiting = "{outcome.suiting.with_noun("board suits", "boards suit")} it"
+  if outcome.taken == 0 { suiting } else { "{suiting}, but other orders took {outcome.taken}" }
+}
+
+pub fn letter_of(position: Int) -> Str { ["A", "B", "C"][position] }
+
+pub view OrderTag(position: Int, ...span) {<span class="order-tag" ...>{letter_of(position)}</span>}
