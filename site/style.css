@@ -149,6 +149,7 @@ canvas { display: block; width: 100%; }
 }
 
 .inspector p { margin: 0; }
+.inspector .misfit { color: var(--amber); }
 .inspector .tools { display: flex; flex-wrap: wrap; gap: 0.4rem; align-items: center; }
 .inspector h2 { margin: 0 auto 0 0; font-size: 1.1rem; }
 .inspector input { width: 4rem; }
@@ -161,7 +162,7 @@ canvas { display: block; width: 100%; }
 .tally :is(th, td):last-child { padding-inline-end: 1rem; }
 .tally :is(th, td):not(:last-child) { text-align: start; }
 .tally th:not(:last-child) button { flex-direction: row; justify-content: start; }
-.tally .row-link { display: flex; gap: 0.5rem; align-items: center; white-space: nowrap; }
+.board-name, .tally .row-link { display: flex; gap: 0.5rem; align-items: center; white-space: normal; }
 
 .disk {
   display: inline-grid;
@@ -176,7 +177,7 @@ canvas { display: block; width: 100%; }
 }
 
 .usable { display: flex; gap: 0.5rem; align-items: center; white-space: nowrap; }
-.run-bar { flex: none; width: 6rem; height: auto; }
+.run-bar { flex: none; width: clamp(3.2rem, 100cqw - 29.5rem, 6rem); height: auto; }
 .run-bar .lost { fill: #f0574a; }
 .run-bar .kept { fill: #e3b87c; }
 .run-bar circle { fill: #9a4a17; }
@@ -325,5 +326,4 @@ canvas { display: block; width: 100%; }
   .tally :is(th, td):last-child { padding-inline-end: 0.5rem; }
   .tally th svg { display: none; }
   .usable { flex-direction: column; gap: 0.15rem; align-items: start; }
-  .run-bar { width: 3.2rem; }
 }

@@ -5,13 +5,18 @@ import ./edits
 import ./mill
 import ./rules/board { max_side, min_side }
 import ./rules/lumber { Piece }
-import ./words { verdict }
+import ./words { misfit, verdict }
 
 pub view Inspector() {
   <section class="inspector" aria-label="The board that's picked" tabindex="-1">
     if mill.selected is some(index) and mill.selected_piece is some(piece) {
       <Tools key={index} number={index + 1} piece={piece}/>
-      <p role="status">{verdict(piece)}</p>
+      <div role="status">
+        <p>{verdict(piece)}</p>
+        for position, outcome in mill.takings.outcomes key position {
+          if misfit(outcome.order, piece) is some(words) { <p class="misfit">{words}</p> }
+        }
+      </div>
     } else {
       <p class="muted">
         "Drag on the wood to draw a board, and on the bark to roll the log. "

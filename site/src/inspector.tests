@@ -1,5 +1,7 @@
 import test_tabs { css, open_tab, wait }
-import ./sawyer { chalk_four_boards, drag_on_end, open_with, saved_boards }
+import ./sawyer {
+  chalk_four_boards, drag_on_end, open_with, plan_to_order, roll_to_order, saved_boards,
+}
 
 with test_tabs
 
@@ -97,4 +99,18 @@ test "Escape throws away a size that's been typed" {
   for key in ["escape", "n"] { tab.press(key) }
   tab.click("Add Batten 7 × 4")
   expect saved_boards(tab)[0] == (-10, 10, 20, 4)
+}
+
+test "a picked board says what's wrong with it for each order of its thickness" {
+  set_time_limit(120s)
+  tab = open_with(plan_to_order, roll: roll_to_order)
+  tab.click("Board 1, Wide plank 3 × 28")
+  expect tab.texts(css(".misfit")) == ["For Fence rails, it's too short."]
+  tab.click("Board 2, Plank 3 × 15")
+  expect tab.texts(css(".misfit")) == ["For Cabinet sides, it's too narrow and too knotty."]
+  tab.press("shift+up")
+  expect tab.texts(css(".misfit"))
+    == ["For Fence rails, it's too narrow.", "For Cabinet sides, it's too narrow and too knotty."]
+  tab.click("Board 4, Beam 19 × 12")
+  expect tab.count(css(".misfit")) == 0
 }

@@ -5,7 +5,7 @@ import ./mill
 import ./rules/grades { Grade }
 import ./rules/lumber { Piece }
 import ./wood/shape { log_length }
-import ./words { GradeBadge, money, name_of }
+import ./words { GradeBadge, TakerTag, money, name_of }
 
 // These are what the columns sort by.
 data Line { number: Int, length: Int, grade: Int, dollars: Int }
@@ -41,7 +41,10 @@ pub view Tally() {
     view cell(line, field) {
       piece = mill.pieces.get(line.number - 1) else return
       match field {
-        "number" => <BoardButton number={line.number} piece={piece}/>
+        "number" => <span class="board-name">
+          <BoardButton number={line.number} piece={piece}/>
+          <TakerTag outcomes={mill.takings.outcomes} board={line.number - 1}/>
+        </span>
         "length" => <span class="usable"><RunBar piece={piece}/>"{line.length} cm"</span>
         "grade" => <GradeBadge piece={piece}/>
         else => "{money(line.dollars)}"

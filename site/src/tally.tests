@@ -1,5 +1,8 @@
 import test_tabs { css, open_tab }
-import ./sawyer { chalk_four_boards, drag_on_end, full_plan, open_two_boards, open_with }
+import ./sawyer {
+  chalk_four_boards, drag_on_end, full_plan, open_two_boards, open_with, plan_to_order,
+  roll_to_order,
+}
 
 with test_tabs
 
@@ -76,5 +79,24 @@ test "each column sorts both ways by what it shows" {
     expect tab.texts(cells).map(cell => place_of(cell)) == in_order
     tab.click(heading)
     expect tab.texts(cells).map(cell => place_of(cell)) == in_order.reversed()
+  }
+}
+
+test "a board that goes to an order has its tag, even once the tally is sorted" {
+  set_time_limit(120s)
+  tab = open_with(plan_to_order + [(-10, 10, 20, 4)], roll: roll_to_order)
+  expect tab.texts(css(".tally .order-tag")) == ["B", "A", "A", "C"]
+  expect tab.name_of(css(".tally .order-tag", text: "B")) == "For Cabinet sides"
+  for _ in 0..2 { tab.click("Board") }
+  expect tab.texts(css(".tally .order-tag")) == ["C", "A", "A", "B"]
+  expect tab.texts(css(".tally tr:has(.order-tag) .disk")) == ["4", "3", "2", "1"]
+}
+
+test "the tally has room for its tags at any width" {
+  set_time_limit(120s)
+  tab = open_with(plan_to_order, roll: roll_to_order)
+  for width in [360, 390, 530, 560, 961, 1220, 1280, 1440] {
+    tab.resize(width, 800)
+    expect not tab.overflows_horizontally(css(".tally"))
   }
 }

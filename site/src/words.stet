@@ -77,6 +77,19 @@ pub fn progress(outcome: Outcome) -> Text {
   if outcome.taken == 0 { suiting } else { "{suiting}, but other orders took {outcome.taken}" }
 }
 
-pub fn letter_of(position: Int) -> Str { ["A", "B", "C"][position] }
+// Only a board of the order's thickness can have been meant for it.
+pub fn misfit(order: Order, piece: Piece) -> Text? {
+  if piece.board.thickness() != order.thickness or order.accepts(piece) { return none }
+  "For {order.purpose}, it's {listed(order.faults_in(piece).map(fault => fault.words))}."
+}
 
-pub view OrderTag(position: Int, ...span) {<span class="order-tag" ...>{letter_of(position)}</span>}
+pub view OrderTag(position: Int, ...span) {
+  <span class="order-tag" ...>{["A", "B", "C"][position]}</span>
+}
+
+// The tag of the order that a board goes to, if there is one.
+pub view TakerTag(outcomes: [Outcome], board: Int) {
+  position = outcomes.find_where(outcome => outcome.boards.has(board)) else return
+
+  <OrderTag position={position} role="img" aria-label="For {outcomes[position].order.purpose}"/>
+}
