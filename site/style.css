@@ -256,6 +256,11 @@ canvas { display: block; width: 100%; }
 .receipt dt { font-size: 0.8rem; color: var(--muted-foreground); }
 .receipt dd { margin: 0; font-size: 1.2rem; font-weight: 600; }
 
+.account { display: grid; gap: 0.3rem; margin: 0; padding: 0.6rem 0; border-block: 1px solid var(--line); }
+.account li { display: grid; grid-template-columns: 1fr auto; margin: 0; line-height: 1.3; }
+.account small { grid-column: 1 / -1; padding-inline-start: 1.55rem; }
+.account li:not(.filled) small { color: var(--muted-foreground); }
+
 .lumber > header {
   display: flex;
   flex-wrap: wrap;

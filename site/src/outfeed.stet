@@ -4,7 +4,7 @@ import ./mill
 import ./sawing { SawingView }
 import ./till { Standing }
 import ./wood/point { whole }
-import ./words { money }
+import ./words { OrderTag, money, progress }
 
 live lumber = mill.pieces.filter(piece => not piece.is_firewood())
 
@@ -30,6 +30,7 @@ view Receipt() {
     <h2 tabindex="-1" autofocus>"Your {mill.species.label.lower_ascii()} fetched"</h2>
     <strong id="total">{money(mill.dollars)}</strong>
     <Standing/>
+    if not mill.takings.outcomes.is_empty() { <Account/> }
     <dl>
       <div><dt>"Boards"</dt><dd>{@lumber.size}</dd></div>
       <div><dt>"Clear"</dt><dd>{@lumber.count(piece => piece.grade == :clear)}</dd></div>
@@ -37,4 +38,20 @@ view Receipt() {
     </dl>
     <button class="primary" on.click={mill.pull_another()}>"Pull another log"</button>
   </section>
+}
+
+view Account() {
+  <ul class="account">
+    <li><b>"Lumber"</b><b>{money(mill.takings.lumber)}</b></li>
+    <li><b>"Bonuses"</b><b>{money(mill.takings.bonuses())}</b></li>
+    for position, outcome in mill.takings.outcomes key position {
+      <li class.filled={outcome.is_filled()}>
+        <span class="purpose"><OrderTag position={position}/>{outcome.order.purpose}</span>
+        <span>{money(outcome.bonus_paid())}</span>
+        <small class="progress">
+          if outcome.is_filled() { {progress(outcome)} } else { "Missed: {progress(outcome)}" }
+        </small>
+      </li>
+    }
+  </ul>
 }

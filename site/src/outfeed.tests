@@ -1,5 +1,7 @@
-import test_tabs { css, open_blank_tab, open_tab }
-import ./sawyer { chalk_four_boards, drag_on_end, full_plan, open_with, saw_it }
+import test_tabs { BrowserTab, css, open_blank_tab, open_tab }
+import ./sawyer {
+  chalk_four_boards, drag_on_end, full_plan, open_with, plan_to_order, roll_to_order, saw_it,
+}
 
 with test_tabs
 
@@ -53,4 +55,63 @@ test "logs that were sawn under the first release still give the same lumber" {
     and tab.texts(css(".lumber .price")) == ["$55", "$12"]
   expect tab.texts(css(".lumber li p"))
     == ["Rustic 400 cm, 1 sound and 3 dead knots", "Rustic 400 cm, 2 sound and 3 dead knots"]
+}
+
+// Without its second board, the plan is a fence rail short. The rest fetch $16, $9 and $50.
+test "the question and the receipt include the bonuses, and the receipt says where they're from" {
+  set_time_limit(120s)
+  tab = open_with(plan_to_order[..1] + plan_to_order[2..], roll: roll_to_order)
+  tab.click("Saw the log")
+  expect tab.has_text(css("dialog"), "3 boards, worth $170, including $95 in bonuses.")
+  tab.click("Not yet")
+  saw_it(tab)
+  for _ in 0..2 {
+    expect tab.texts(css("#total")) == ["$170"] and tab.is_visible("Apprentice")
+    expect tab.texts(css(".account li")) == [
+      "Lumber $75",
+      "Bonuses $95",
+      "A Fence rails $0 Missed: 1 board suits it",
+      "B Cabinet sides $60 Filled by board 1",
+      "C Mantelpiece $35 Filled by board 3",
+    ]
+
+    tab.reload()
+  }
+}
+
+// Opens the first log as the first release would have saved it.
+fn open_old_save(boards: [(Int, Int, Int, Int)], roll: Int, is_sawn: Bool) -> BrowserTab {
+  listed = boards.map(((left, top, width, height)) => {
+    "\{\"left\":{left},\"top\":{top},\"width\":{width},\"height\":{height}}"
+  })
+
+  chalked = "\{\"roll\":{roll},\"plan\":\{\"boards\":[{listed.join(",")}]}}"
+  tab = open_blank_tab()
+  tab.store(:local, "yard", "\{\"jobs\":[[1,\{\"setup\":{chalked},\"is_sawn\":{is_sawn}}]]}")
+  tab.visit("/")
+  tab
+}
+
+// The second plan would earn $150 in bonuses, if its log had orders.
+test "a log that was sawn before there were orders keeps its receipt, whatever is sawn later" {
+  set_time_limit(120s)
+  (boards, roll, total, rank) =
+    each((full_plan, 0, "$418", "Journeyman"), (plan_to_order, roll_to_order, "$84", "Greenhorn"))
+  tab = open_old_save(boards, roll, is_sawn: true)
+  expect tab.texts(css("#total")) == [total] and tab.is_visible(rank)
+  expect tab.count(css(".order-tag, .account")) == 0
+  receipt = tab.texts(css(".receipt"))
+  for label in ["Pull another log", "Add Beam 18 × 14"] { tab.click(label) }
+  saw_it(tab)
+  tab.reload()
+  expect tab.is_visible("Bonuses")
+  tab.click("Previous log")
+  expect tab.texts(css(".receipt")) == receipt
+}
+
+test "a log that was saved unsawn keeps its plan, and gains orders" {
+  set_time_limit(120s)
+  tab = open_old_save(full_plan, 0, is_sawn: false)
+  expect tab.count(css(".row-link")) == 13 and tab.texts(css("#total")) == ["$418"]
+  expect tab.texts(css(".purpose")) == ["A Fence rails", "B Cabinet sides", "C Mantelpiece"]
 }

@@ -2,9 +2,9 @@
 import widgets/dialog
 import widgets/toasts
 import ./mill
-import ./rules/ranks { Rank, next_rank }
+import ./rules/ranks { Rank }
 import ./sawing
-import ./words { money }
+import ./words { money, next_goal }
 
 pub view Till() {
   <footer class="till">
@@ -20,7 +20,10 @@ pub view Till() {
 fn saw() {
   (log, shown) = (mill.number, mill.setup)
   boards = mill.pieces.size.with_noun("board", "boards")
-  detail = "You get one try. It will be cut into {boards}, worth {money(mill.dollars)}."
+  bonuses = mill.takings.bonuses()
+  with_bonuses = if bonuses > 0 { ", including {money(bonuses)} in bonuses" } else { "" }
+  detail =
+    "You get one try. It will be cut into {boards}, worth {money(mill.dollars)}{with_bonuses}."
   is_agreed =
     await dialog.confirm("Saw the log?", detail: detail, accept: "Saw it", decline: "Not yet")
   if not is_agreed { return }
@@ -45,12 +48,6 @@ pub view Standing() {
         <span>{"★".repeat(Int(Rank.master) - Int(rank))}</span>
       </span>
     </p>
-    <small>
-      if next_rank(mill.dollars) is some(next) {
-        "{money(next.dollars - mill.dollars)} short of {next.title}"
-      } else {
-        "There's no higher rank."
-      }
-    </small>
+    <small>{next_goal(mill.takings)}</small>
   </div>
 }

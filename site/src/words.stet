@@ -1,8 +1,9 @@
-// How a board or an order is described, wherever it's shown.
+// How a board, an order or a rank is described, wherever it's shown.
 import ./rules/lumber { Piece }
 import ./rules/orders { Order }
 import ./rules/prices { firewood_under, kind_of, short_under }
-import ./rules/takings { Outcome }
+import ./rules/ranks { next_rank }
+import ./rules/takings { Outcome, Takings }
 import ./wood/shape { log_length }
 
 pub fn money(dollars: Int) -> Text { "${dollars.with_commas()}" }
@@ -92,4 +93,14 @@ pub view TakerTag(outcomes: [Outcome], board: Int) {
   position = outcomes.find_where(outcome => outcome.boards.has(board)) else return
 
   <OrderTag position={position} role="img" aria-label="For {outcomes[position].order.purpose}"/>
+}
+
+pub fn next_goal(takings: Takings) -> Text {
+  if next_rank(takings.total()) is some(next) {
+    "{money(next.dollars - takings.total())} short of {next.title}"
+  } else if takings.rank() == :master {
+    "There's no higher rank."
+  } else {
+    "Master sawyer needs all three orders."
+  }
 }

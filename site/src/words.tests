@@ -1,3 +1,4 @@
+import ./rules/grades { Grade }
 import ./rules/samples { order_of, sample_pieces }
 import ./rules/sharing { Orders }
 import ./rules/takings { takings_of }
@@ -24,4 +25,20 @@ test "only a board of the right thickness that doesn't suit is told what's wrong
   expect misfit(order, pieces[5]) == "For Shelves, it's too short."
   expect misfit(order, pieces[8]) == "For Shelves, it's too narrow, too short and too knotty."
   expect misfit(order, pieces[1]) is none and misfit(order, pieces[12]) is none
+}
+
+test "the orders are named as what's missing just when there's money enough for Master sawyer" {
+  (bonus, beams_grade, words) = each(
+    (90, Grade.rustic, "There's no higher rank."),
+    (90, Grade.common, "Master sawyer needs all three orders."),
+    (78, Grade.common, "$1 short of Master sawyer"),
+  )
+
+  orders = [
+    order_of(2, 4, 25, 300, :select, bonus),
+    order_of(1, 4, 20, 300, :clear, bonus),
+    order_of(1, 18, 20, 400, beams_grade, bonus),
+  ]
+
+  expect next_goal(takings_of(sample_pieces(), orders)) == words
 }

@@ -10,11 +10,11 @@ pub data Outcome { order: Order, boards: List<Int>, suiting: Int, taken: Int }
 
 pub fn Outcome.is_filled(self) -> Bool { @boards.size == @order.count }
 
+pub fn Outcome.bonus_paid(self) -> Int { if @is_filled() { @order.bonus } else { 0 } }
+
 pub data Takings { lumber: Int, outcomes: List<Outcome> }
 
-pub fn Takings.bonuses(self) -> Int {
-  @outcomes.sum(outcome => if outcome.is_filled() { outcome.order.bonus } else { 0 })
-}
+pub fn Takings.bonuses(self) -> Int { @outcomes.sum(outcome => outcome.bonus_paid()) }
 
 pub fn Takings.total(self) -> Int { @lumber + @bonuses() }
 
