@@ -156,7 +156,7 @@ canvas { display: block; width: 100%; }
 
 .tally { flex: 1; min-height: 0; border: 0; border-radius: 0; }
 .tally tr:not(:hover, :has([aria-current=true])) { --row-background: var(--panel); }
-:is(.tally, .help) table { width: 100%; min-width: 0; table-layout: auto; }
+:is(.tally, .help, .old-plan) table { width: 100%; min-width: 0; table-layout: auto; }
 .tally td { height: auto; padding-block: 0.3rem; }
 .tally :is(th, td):first-child { padding-inline-start: 1rem; }
 .tally :is(th, td):last-child { padding-inline-end: 1rem; }
@@ -285,10 +285,18 @@ canvas { display: block; width: 100%; }
 .lumber h3 .price { margin-inline-start: auto; color: var(--amber); }
 .lumber li p { margin: 0.25rem 0 0; font-size: 0.82rem; color: var(--muted-foreground); }
 
+/* The old sawyer's plan. */
+
+.old-sawyer { width: min(62rem, 100vw - 2rem); max-width: none; }
+.old-plan { display: grid; grid-template-columns: repeat(2, minmax(0, 1fr)); gap: 0.5rem 1.5rem; align-items: center; }
+.old-plan > div { display: grid; grid-template-columns: minmax(0, 1fr); gap: 0.6rem; }
+.old-plan p { margin: 0; }
+.old-plan :is(th, td) { height: auto; padding: 0.3rem 0.25rem; text-align: start; white-space: nowrap; }
+
 /* The help. */
 
 .help { width: min(44rem, 100vw - 2rem); max-width: none; }
-.help header { display: flex; align-items: center; justify-content: space-between; }
+:is(.help, .old-sawyer) header { display: flex; align-items: center; justify-content: space-between; }
 .help :is(p, li) { max-width: none; }
 .help .shortcuts { display: grid; grid-template-columns: repeat(auto-fit, minmax(14rem, 1fr)); gap: 0 2rem; }
 
@@ -313,7 +321,7 @@ canvas { display: block; width: 100%; }
   .till { position: sticky; bottom: 0; z-index: 3; gap: 0.75rem; background: var(--panel); }
 
   .outfeed { padding-inline: 0.75rem; }
-  .sawing, .sawing.running, .lumber li { grid-template-columns: minmax(0, 1fr); }
+  .sawing, .sawing.running, .lumber li, .old-plan { grid-template-columns: minmax(0, 1fr); }
   .receipt { width: 100%; }
   .lumber ol { gap: 0.9rem; }
 }
@@ -322,6 +330,7 @@ canvas { display: block; width: 100%; }
   .plan-buttons { order: 1; justify-content: center; width: 100%; }
   .mill > header > button svg { display: none; }
   .inspector h2 { width: 100%; }
+  .old-plan table { font-size: 0.8rem; }
 }
 
 @container (max-width: 31rem) {

@@ -9,10 +9,12 @@ import ./mill
 import ./paint/chalk
 import ./paint/log_end
 import ./paint/pen { image_of }
+import ./rules/bark { Bark }
+import ./rules/lumber { Piece }
 import ./screen
 import ./wood/pictures { slice_picture }
 import ./wood/point { Point }
-import ./wood/tree { core_outline, outline }
+import ./wood/tree { core_outline, outline, turn_of }
 
 // A finger can slip this far as it taps, which on a phone is a few centimeters of log. A move
 // that's as small, but is meant, takes longer.
@@ -34,16 +36,23 @@ task picture_slice {
   @slice_image = image_of(sharp)
 }
 
-fn paint(canvas: HTMLCanvasElement) {
+pub fn paint_end(
+  canvas: HTMLCanvasElement,
+  roll: Int,
+  bark: Bark,
+  core: [Point],
+  pieces: [Piece],
+  selected: Piece? = none,
+) {
   pen = log_end.end_pen(canvas) else return
-  log_end.paint_dial(pen, mill.roll)
-  log_end.paint_trunk_behind(pen, mill.trunk.bark, mill.species, mill.depth)
-  if @slice_image is some(image) { log_end.paint_slice(pen, image, mill.roll) }
-  chalk.paint_tints(pen, mill.pieces)
-  log_end.paint_knot_shadows(pen, mill.branches)
-  chalk.paint_overhangs(pen, mill.pieces, @core)
-  log_end.paint_core(pen, @core)
-  chalk.paint_outlines(pen, mill.pieces, mill.selected_piece)
+  log_end.paint_dial(pen, roll)
+  log_end.paint_trunk_behind(pen, bark, mill.species, mill.depth)
+  if @slice_image is some(image) { log_end.paint_slice(pen, image, roll) }
+  chalk.paint_tints(pen, pieces)
+  log_end.paint_knot_shadows(pen, mill.tree.branches.map(branch => branch.turned(turn_of(roll))))
+  chalk.paint_overhangs(pen, pieces, core)
+  log_end.paint_core(pen, core)
+  chalk.paint_outlines(pen, pieces, selected)
 }
 
 // Where the pointer is on the end of the log, whichever element heard the event.
@@ -80,7 +89,8 @@ pub view EndView() {
     restart on mill.setup, mill.selected, @slice_image, screen.size
 
     await next_draw()
-    paint(document.element("canvas#end"))
+    canvas: HTMLCanvasElement = document.element("canvas#end")
+    paint_end(canvas, mill.roll, mill.trunk.bark, @core, mill.pieces, selected: mill.selected_piece)
   }
 
   fn press(event: PointerEvent) {

@@ -51,6 +51,10 @@ pub live trunk = @tree.rolled(@roll)
 pub live branches = @tree.branches.map(branch => branch.turned(turn_of(@roll)))
 pub live pieces = @setup.plan.boards.map(board => @trunk.cut(board))
 live order_book = if @has_orders { order_book_for(@tree) } else { none }
+
+// The book has the old sawyer's plan in it, so no view gets it until the log is sawn.
+pub live opened_book = if @is_sawn { @order_book } else { none }
+
 pub live takings = takings_of(@pieces, @order_book?.orders)
 pub live dollars = @takings.total()
 pub live selected_piece = if @selected is some(index) { @pieces.get(index) } else { none }

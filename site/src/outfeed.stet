@@ -1,6 +1,7 @@
 // What's shown once the log has been sawn.
 import ./lumber_list { LumberList }
 import ./mill
+import ./old_sawyer { OldSawyerButton }
 import ./sawing { SawingView }
 import ./till { Standing }
 import ./wood/point { whole }
@@ -36,6 +37,7 @@ view Receipt() {
       <div><dt>"Clear"</dt><dd>{@lumber.count(piece => piece.grade == :clear)}</dd></div>
       <div><dt>"Of the log"</dt><dd>"{@percent_used}%"</dd></div>
     </dl>
+    if mill.opened_book is some(book) { <OldSawyerButton book={book}/> }
     <button class="primary" on.click={mill.pull_another()}>"Pull another log"</button>
   </section>
 }

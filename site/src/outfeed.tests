@@ -100,11 +100,12 @@ test "a log that was sawn before there were orders keeps its receipt, whatever i
   tab = open_old_save(boards, roll, is_sawn: true)
   expect tab.texts(css("#total")) == [total] and tab.is_visible(rank)
   expect tab.count(css(".order-tag, .account")) == 0
+  expect not tab.is_visible("See the old sawyer's plan")
   receipt = tab.texts(css(".receipt"))
   for label in ["Pull another log", "Add Beam 18 × 14"] { tab.click(label) }
   saw_it(tab)
   tab.reload()
-  expect tab.is_visible("Bonuses")
+  expect tab.is_visible("Bonuses") and tab.is_visible("See the old sawyer's plan")
   tab.click("Previous log")
   expect tab.texts(css(".receipt")) == receipt
 }

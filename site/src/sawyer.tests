@@ -11,6 +11,7 @@ pub fn open_with(
   number: LogNumber = 1,
   roll: Degrees = 0,
   is_phone: Bool = false,
+  browser: Str = "tab",
 ) -> BrowserTab {
   var plan = Plan(), yard = Yard()
   for (left, top, width, height) in boards {
@@ -18,7 +19,7 @@ pub fn open_with(
   }
 
   yard.set_up(number, Setup { roll, plan })
-  tab = open_blank_tab()
+  tab = open_blank_tab(browser: browser)
   if is_phone {
     tab.add_touch_screen()
     tab.resize(390, 800)

@@ -1,0 +1,117 @@
+// A roll and a plan that would have filled all three orders, to look at once the log is sawn.
+import browser
+import fields
+import icons { Icon }
+import extra/data_table { column }
+import widgets/dialog
+import ./end_view
+import ./mill
+import ./order_book { OrderBook }
+import ./rules/lumber { Piece }
+import ./rules/sharing { Orders }
+import ./rules/takings { takings_of }
+import ./screen
+import ./wood/tree { core_outline }
+import ./words { GradeBadge, OrderTag, TakerTag, Terms }
+
+pub view OldSawyerButton(book: OrderBook) {
+  var is_open = false
+
+  // The sawyer may have left the end view partway along the log.
+  fn open() {
+    mill.look_at(0)
+    @is_open = true
+  }
+
+  <button on.click={open()}>"See the old sawyer's plan"</button>
+  if @is_open {
+    <dialog.Dialog
+      class="old-sawyer"
+      aria-label="The old sawyer's plan"
+      on.close={@is_open = false}
+    >
+      <header>
+        <h2>"The old sawyer's plan"</h2>
+        <button class="ghost icon" aria-label="Close" on.click={@is_open = false}>
+          <Icon name={icons.x}/>
+        </button>
+      </header>
+      <OldPlan book={book}/>
+    </dialog.Dialog>
+  }
+}
+
+view OldPlan(book: OrderBook) {
+  live roll = book.old_sawyers_setup.roll
+  live trunk = mill.tree.rolled(@roll)
+  live pieces = book.old_sawyers_setup.plan.boards.map(board => @trunk.cut(board))
+
+  task repaint {
+    restart on end_view.slice_image, screen.size
+
+    await next_draw()
+    canvas: HTMLCanvasElement = document.element("canvas#old-end")
+    end_view.paint_end(canvas, @roll, @trunk.bark, core_outline(@trunk.bark), @pieces)
+  }
+
+  <div class="old-plan">
+    <canvas
+      id="old-end"
+      width="100"
+      height="100"
+      role="img"
+      aria-label="The end of the log, with the old sawyer's {@pieces.size} boards on it"
+    ></canvas>
+    <div>
+      <p>"At a roll of "<b>"{@roll}°"</b>", these boards would have filled all three orders."</p>
+      <OldBoards pieces={@pieces} orders={book.orders}/>
+      <p class="muted">"Left and top are in centimeters from the middle of the dial."</p>
+      for position, order in book.orders key position {
+        <p>
+          <b class="purpose"><OrderTag position={position}/>{order.purpose}</b>
+          <Terms order={order}/>
+        </p>
+      }
+    </div>
+  </div>
+}
+
+data Line { number: Int, place: Text, size: Text, length: Text, grade: Text }
+Line is fields.Fields
+
+view OldBoards(pieces: List<Piece>, orders: Orders) {
+  live outcomes = takings_of(pieces, orders).outcomes
+  live lines = List.filled_by(pieces.size, index => {
+    piece = pieces[index]
+    Line {
+      number: index + 1,
+      place: "{piece.board.left}, {piece.board.top}",
+      size: "{piece.board.width} × {piece.board.height}",
+      length: "{piece.run.length()} cm",
+      grade: piece.grade.label,
+    }
+  })
+
+  live columns = [
+    column("number", "Board", sortable: false),
+    column("place", "Left, top", sortable: false),
+    column("size", "Size", sortable: false),
+    column("length", "Length", sortable: false),
+    column("grade", "Grade", sortable: false),
+  ]
+
+  live table = data_table.table(@lines, line => "{line.number}", @columns)
+
+  <data_table.Table table={@table} label="The old sawyer's boards" cards={false}>
+    view cell(line, field) {
+      match field {
+        "number" => <span class="board-name">
+          <span class="disk">{line.number}</span>
+          <TakerTag outcomes={@outcomes} board={line.number - 1}/>
+        </span>
+        "grade" => <GradeBadge piece={pieces[line.number - 1]}/>
+        else => "{@table.cell_text(line, field)}"
+      }
+    }
+  </data_table.Table>
+}
