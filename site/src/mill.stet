@@ -1,5 +1,5 @@
 // The log that's on the carriage, and what the sawyer is doing to it.
-import json
+import json { Json }
 import storage
 import extra/undo
 import widgets/toasts
@@ -18,7 +18,15 @@ const click_slack = 0.7
 
 pub data Drag { grip: Grip, pointer: Int, from: Point, has_moved: Bool = false }
 
+data Logs { numbers: List<Int> = [] }
+Logs is Json
+
 live saved = storage.slot("yard", Yard(), from_text: read_yard, on.outside_change: start_afresh())
+
+// A tab that's still running the first release drops `is_sawn_to_order` from every log whenever it
+// saves. That would take away their bonuses, so their numbers are also kept where it never writes.
+live sawn_to_order = storage.slot("sawn_to_order", Logs {}, shows_notice: false)
+
 var history = undo.History<Setup>.new()
 
 // Each tab has its own log, and a new one starts where the sawyer left off.
@@ -39,7 +47,7 @@ live job = @saved.value.job(@number)
 pub live setup = @draft else @job.setup
 pub live is_dragging = @drag is not none or @setup != @job.setup
 pub live is_sawn = @job.is_sawn
-live has_orders = @job.has_orders()
+live has_orders = @job.has_orders() or @sawn_to_order.value.numbers.has(@number)
 pub live roll = @setup.roll
 pub live can_undo = @history.can_undo()
 pub live can_redo = @history.can_redo()
@@ -121,6 +129,7 @@ fn restore(restored: Setup) {
 // Returns false if the log is no longer as it was when the sawyer agreed.
 pub fn saw(log: LogNumber, agreed: Setup) -> Bool {
   did_saw = @saved.change(it => it.saw(log, agreed))
+  if did_saw { @sawn_to_order.change(it => it.numbers.push(log)) }
   start_afresh()
   did_saw
 }

@@ -1,4 +1,4 @@
-import test_tabs { BrowserTab, css, open_blank_tab, open_tab }
+import test_tabs { BrowserTab, css, open_blank_tab, open_tab, wait }
 import ./sawyer {
   chalk_four_boards, drag_on_end, full_plan, open_with, plan_to_order, roll_to_order, saw_it,
 }
@@ -115,4 +115,27 @@ test "a log that was saved unsawn keeps its plan, and gains orders" {
   tab = open_old_save(full_plan, 0, is_sawn: false)
   expect tab.count(css(".row-link")) == 13 and tab.texts(css("#total")) == ["$418"]
   expect tab.texts(css(".purpose")) == ["A Fence rails", "B Cabinet sides", "C Mantelpiece"]
+}
+
+test "a log keeps its bonuses when a tab that's running the first release saves over it" {
+  set_time_limit(120s)
+  tab = open_with(plan_to_order, roll: roll_to_order)
+  saw_it(tab)
+  text = tab.stored(:local, "yard") else panic("the log was saved")
+  as_first_released = text.replace(`,"is_sawn_to_order":true`, "")
+  expect as_first_released != text
+  tab.store(:local, "yard", as_first_released)
+  wait(1s)
+  expect tab.texts(css("#total")) == ["$234"]
+  tab.reload()
+  expect tab.texts(css("#total")) == ["$234"] and tab.is_visible("See the old sawyer's plan")
+}
+
+test "a log keeps its bonuses if only the yard was saved" {
+  set_time_limit(120s)
+  tab = open_with(plan_to_order, roll: roll_to_order)
+  saw_it(tab)
+  tab.store(:local, "sawn_to_order", none)
+  tab.reload()
+  expect tab.texts(css("#total")) == ["$234"]
 }
