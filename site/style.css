@@ -177,7 +177,7 @@ canvas { display: block; width: 100%; }
 }
 
 .usable { display: flex; gap: 0.5rem; align-items: center; white-space: nowrap; }
-.run-bar { flex: none; width: clamp(3.2rem, 100cqw - 29.5rem, 6rem); height: auto; }
+.run-bar { flex: none; width: clamp(3.2rem, 100cqw - 28.5rem, 6rem); height: auto; }
 .run-bar .lost { fill: #f0574a; }
 .run-bar .kept { fill: #e3b87c; }
 .run-bar circle { fill: #9a4a17; }

@@ -1,5 +1,5 @@
-import test_tabs { BrowserTab, css, open_blank_tab, open_tab, wait }
-import ./sawyer { drag_on_end, open_with, saved_boards, saved_job, saved_setup, saw_it }
+import test_tabs { BrowserTab, TestColor, css, open_blank_tab, open_tab, wait }
+import ./sawyer { drag_on_end, full_plan, open_with, saved_boards, saved_job, saved_setup, saw_it }
 import ./wood/tree { Tree }
 
 with test_tabs
@@ -171,4 +171,20 @@ test "on a phone, no tap changes the plan or the roll, but a small move that's s
   expect saved_boards(tab) == [(-9, 0, 20, 4)]
   tap_and_slip(tab, (0.0, 2.0), (0.0, 11.0))
   expect saved_boards(tab) == [(-9, 3, 20, 4)]
+}
+
+// These are the middles of boards 8 and 9, which are Common. Knots cross both of their labels, and
+// the dashed line crosses the second. The places are just clear of the letters.
+test "a label is on a plate of its grade's color, with nothing running through it" {
+  set_time_limit(120s)
+  tab = open_with(full_plan)
+  tab.resize(1920, 1080)
+  wait(1s)
+  cm = tab.bounding_box(css("#end")).width / 100.0
+  for (x, y) in [(2.0, -21.0), (-1.0, -26.0)] {
+    for step in -5..10 {
+      color = tab.color_at(css("#end"), (x + 0.5 * F64(step) + 50.0) * cm, (y + 51.1) * cm)
+      expect color == TestColor { r: 0xf7, g: 0xdc, b: 0x5c, a: 255 }
+    }
+  }
 }

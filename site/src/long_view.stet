@@ -15,8 +15,8 @@ fn paint(canvas: HTMLCanvasElement) {
   pen = camera.long_pen(canvas) else return
   xray.paint_ruler(pen)
   xray.paint_far_wall(pen, @hoops)
-  xray.paint_branches(pen, mill.branches)
   xray.paint_boards(pen, mill.pieces, mill.selected is not none)
+  xray.paint_branches(pen, mill.branches)
   xray.paint_near_wall(pen, @hoops)
   if end_view.slice_image is some(image) {
     pen.global_alpha = if mill.pieces.is_empty() { 0.95 } else { 0.4 }

@@ -1,6 +1,7 @@
 import test_tabs { BrowserTab, TestColor, css, open_tab }
-import ./sawyer { drag_on_end, open_two_boards }
+import ./sawyer { drag_on_end, full_plan, open_two_boards, open_with }
 import ./wood/point { Point3 }
+import ./wood/tree { Tree }
 
 with test_tabs
 
@@ -59,4 +60,13 @@ test "the branches roll with the log, and the picked board's knots are marked wh
     == TestColor { r: 154, g: 74, b: 23, a: 255 }
   expect color_on(tab, Point3 { x: -0.8, y: -15.8, z: 314.9 })
     == TestColor { r: 18, g: 10, b: 4, a: 255 }
+}
+
+test "with 13 boards and none picked, every knot still shows in its own color" {
+  set_time_limit(120s)
+  tab = open_with(full_plan)
+  for branch in Tree(1).branches {
+    color = color_on(tab, branch.middle(0.6))
+    expect if branch.is_dead { color.r < 90 } else { color.r > color.g + 55 }
+  }
 }

@@ -6,7 +6,7 @@ import /site/src/rules/board { Board }
 import /site/src/rules/lumber { Piece }
 import /site/src/wood/point { Point }
 import ./colors { color_of, waste }
-import ./pen { Pen, chalk_white, fill, ink, stroke, trace_circle, trace_polygon, write }
+import ./pen { Pen, chalk_white, fill, ink, stroke, trace_circle, trace_cone, trace_polygon, write }
 
 fn trace_board(pen: Pen, board: Board) { trace_polygon(pen, corners_of(board).map(point_of)) }
 
@@ -43,7 +43,7 @@ pub fn paint_outlines(pen: Pen, pieces: [Piece], selected: Piece?) {
   for index, piece in pieces {
     trace_board(pen, piece.board)
     stroke(pen, (color_of(piece) * 0.3).css(), 0.28)
-    paint_label(pen, piece.board, index + 1)
+    paint_label(pen, piece, index + 1)
   }
 
   board = selected?.board else return
@@ -57,8 +57,10 @@ pub fn paint_outlines(pen: Pen, pieces: [Piece], selected: Piece?) {
   }
 }
 
-// The number goes in a disk, with the size beside it if there's room.
-fn paint_label(pen: Pen, board: Board, number: Int) {
+// The number goes in a disk, with the size beside it if there's room. That's on a solid plate,
+// which covers the knots' streaks and the dashed line.
+fn paint_label(pen: Pen, piece: Piece, number: Int) {
+  board = piece.board
   middle = middle_of(board)
   has_room = board.breadth() >= 13
   radius = min(1.4, 0.45 * F64(board.thickness()))
@@ -66,12 +68,15 @@ fn paint_label(pen: Pen, board: Board, number: Int) {
   pen.translate(middle.x, middle.y)
   if has_room and board.width < 13 { pen.rotate(-pi / 2.0) }
   disk = Point { x: if has_room { -4.7 } else { 0.0 } }
+  size = "{board.width} × {board.height}"
+  if has_room {
+    trace_cone(pen, disk, radius, Point { x: 6.3 - radius }, radius)
+    fill(pen, color_of(piece).css())
+  }
+
   trace_circle(pen, disk, radius)
   fill(pen, ink)
   write(pen, "{number}", disk, 1.3 * radius, chalk_white)
-  if has_room {
-    write(pen, "{board.width} × {board.height}", Point { x: 1.6 }, 1.4 * radius, ink)
-  }
-
+  if has_room { write(pen, size, Point { x: 1.6 }, 1.4 * radius, ink) }
   pen.restore()
 }

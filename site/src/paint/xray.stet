@@ -10,7 +10,7 @@ import ./colors { color_of, waste }
 import ./pen {
   Pen, chalk_white, fill, stroke, trace_circle, trace_cone, trace_line, trace_polygon, write,
 }
-import ./solids { Hoop, paint_block, paint_staves }
+import ./solids { Hoop, end_corners, paint_block, paint_staves }
 
 const glass = rgb(0xb98a55)
 
@@ -38,13 +38,28 @@ pub fn paint_near_wall(pen: Pen, hoops: [Hoop]) {
   }
 }
 
-// Once a board is picked, the others fade, so that it shows even from the middle of the log.
+// Once a board is picked, the others fade, so that it shows even from the middle of the log. Until
+// then, the colors of more than a few would run together, so they give way to their outlines.
 pub fn paint_boards(pen: Pen, pieces: [Piece], has_pick: Bool) {
   for index in far_to_near(pieces.map(piece => piece.board)) {
     piece = pieces[index]
-    opacity = if has_pick { 0.06 } else { 0.7 }
+    opacity = if has_pick { 0.06 } else { min(0.7, 6.0 / F64(pieces.size * pieces.size)) }
     paint_block(pen, piece.board, piece.run.start, piece.run.end, color_of(piece), opacity)
+    if not has_pick and piece.run.length() > 0 { paint_outline(pen, piece) }
   }
+}
+
+// A board's two ends, and the edge between them that's nearest to the eye.
+fn paint_outline(pen: Pen, piece: Piece) {
+  depths = [F64(piece.run.start), F64(piece.run.end)]
+  for z in depths {
+    trace_polygon(pen, end_corners(piece.board, z).map(project))
+    stroke(pen, color_of(piece).css(), 0.45)
+  }
+
+  corner = Point { x: F64(piece.board.right()), y: F64(piece.board.top) }
+  trace_line(pen, depths.map(z => project(corner.at_depth(z))))
+  stroke(pen, color_of(piece).css(), 0.45)
 }
 
 pub fn paint_branches(pen: Pen, branches: [Branch]) {

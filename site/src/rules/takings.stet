@@ -10,7 +10,9 @@ pub data Outcome { order: Order, boards: List<Int>, suiting: Int, taken: Int }
 
 pub fn Outcome.is_filled(self) -> Bool { @boards.size == @order.count }
 
-pub fn Outcome.bonus_paid(self) -> Int { if @is_filled() { @order.bonus } else { 0 } }
+pub fn Outcome.bonus_paid(self) -> Int {
+  if @is_filled() { @order.bonus } else { 0 }
+}
 
 pub data Takings { lumber: Int, outcomes: List<Outcome> }
 
