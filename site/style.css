@@ -300,25 +300,49 @@ canvas { display: block; width: 100%; }
 .help :is(p, li) { max-width: none; }
 .help .shortcuts { display: grid; grid-template-columns: repeat(auto-fit, minmax(14rem, 1fr)); gap: 0 2rem; }
 
-/* On a phone or an upright tablet, everything goes in one column. */
+/* On a phone or an upright tablet, everything goes in one column. The first screen has the orders,
+   the rack, the end, the picked board's tools and the total, so the end gets what the rest leave. */
 
 @media (max-width: 60rem) {
   .mill > header { justify-content: space-between; padding-inline: 0.75rem; }
   hgroup { width: 100%; margin-block: 0.25rem; }
 
   .bench {
-    grid-template-columns: minmax(0, 1fr);
-    gap: 0.6rem;
+    --room-for-end: 100svh - 34rem;
+    container-type: inline-size;
+    display: flex;
+    flex-direction: column;
+    gap: 0;
     max-width: 42rem;
     height: auto;
-    padding: 0.6rem 0.75rem;
+    padding: 0.3rem 0.75rem 0;
   }
 
-  .rack { grid-template-columns: repeat(6, minmax(0, 1fr)); }
-  .end-view { width: min(100%, 85dvh); }
-  .side-panel { overflow: clip; }
-  .tally { flex: none; }
-  .till { position: sticky; bottom: 0; z-index: 3; gap: 0.75rem; background: var(--panel); }
+  .supplies, .orders { gap: 0.2rem; }
+  .orders h2 { display: none; }
+
+  .orders button {
+    grid-template-columns: auto minmax(0, 1fr) auto;
+    gap: 0 0.4rem;
+    padding: 0.1rem 0.4rem;
+    font-size: 0.72rem;
+  }
+
+  .orders .progress { grid-area: 1 / 2; align-self: center; min-height: 0; height: 1lh; text-align: end; white-space: nowrap; }
+  .orders .bonus { grid-area: 1 / 3; }
+  .orders .order-tag { height: 0.95rem; }
+  .rack { grid-template-columns: repeat(6, minmax(0, 1fr)); gap: 0.2rem; }
+  .rack svg { height: 1.3rem; }
+
+  .end-view { gap: 0; justify-items: center; width: 100%; }
+  .end-view .slider { width: 100%; }
+  #end { width: clamp(17rem, var(--room-for-end), 100%); }
+
+  .side-panel { container-type: normal; display: contents; }
+  .side-panel > * { order: 2; background: var(--panel); }
+  .side-panel > .inspector { order: 1; align-content: start; }
+  .tally { flex: none; width: 100%; margin-inline: 0; padding-inline: 0; }
+  .till { position: sticky; bottom: 0; z-index: 3; gap: 0.75rem; }
 
   .outfeed { padding-inline: 0.75rem; }
   .sawing, .sawing.running, .lumber li, .old-plan { grid-template-columns: minmax(0, 1fr); }
@@ -327,9 +351,30 @@ canvas { display: block; width: 100%; }
 }
 
 @media (max-width: 34rem) {
-  .plan-buttons { order: 1; justify-content: center; width: 100%; }
-  .mill > header > button svg { display: none; }
-  .inspector h2 { width: 100%; }
+  .mill > header { gap: 0; padding-block: 0.15rem; }
+  .mill > header > button { padding-inline: 0.4rem; font-size: 0.8rem; }
+  .mill > header > button svg, hgroup p { display: none; }
+  hgroup { width: auto; margin: 0; }
+  hgroup h1 { font-size: min(1.1rem, 4.2vw); }
+  .log-picker { order: 1; gap: 0.15rem; }
+  .plan-buttons { order: 2; gap: 0; }
+  :is(.log-picker, .plan-buttons) :is(button, input), .mill > header > button { height: 2.25rem; min-height: 0; }
+  :is(.log-picker, .plan-buttons, .tools) button { width: 2.25rem; min-width: 0; padding: 0; }
+
+  /* These words are still there for a screen reader. */
+  .plan-buttons span, .rack span { position: absolute; clip-path: inset(50%); }
+
+  .bench { --room-for-end: 100svh - 28.5rem; }
+  .inspector { gap: 0.1rem; padding: 0.2rem 0.5rem; }
+  .inspector .tools { gap: 0.2rem; }
+  .inspector h2 { font-size: 0.95rem; }
+  .inspector input { width: 3rem; padding-inline: 0.4rem; }
+  .inspector p { font-size: 0.78rem; line-height: 1.25; }
+  .till { gap: 0.5rem; padding: 0.3rem 0.5rem; }
+  .till #total { font-size: 1.6rem; }
+  .till .standing { font-size: 0.8rem; line-height: 1.15; }
+  .till small { font-size: 0.72rem; }
+  .till button { padding-inline: 0.6rem; font-size: 0.9rem; }
   .old-plan table { font-size: 0.8rem; }
 }
 

@@ -49,13 +49,13 @@ view Page() {
 view PlanButtons() {
   <div class="plan-buttons">
     <button class="ghost" disabled={not mill.can_undo} on.click={mill.go_back()}>
-      <Icon name={icons.undo_2}/>"Undo"
+      <Icon name={icons.undo_2}/><span>"Undo"</span>
     </button>
     <button class="ghost" disabled={not mill.can_redo} on.click={mill.go_forward()}>
-      <Icon name={icons.redo_2}/>"Redo"
+      <Icon name={icons.redo_2}/><span>"Redo"</span>
     </button>
     <button class="ghost" disabled={mill.pieces.is_empty()} on.click={edits.clear()}>
-      <Icon name={icons.eraser}/>"Wipe off"
+      <Icon name={icons.eraser}/><span>"Wipe off"</span>
     </button>
   </div>
 }

@@ -46,3 +46,31 @@ test "nothing that's clicked or typed at random makes the page panic" {
   tab.set_reduced_motion(true)
   tab.run_random_steps(50)
 }
+
+// The last board is as thick as two of the orders and suits neither, so there's much to say of it.
+test "a phone's first screen has the orders, the end, the picked board's tools and the total" {
+  set_time_limit(120s)
+  tab = open_with(full_plan + [(16, 10, 3, 14)], is_phone: true)
+  for _ in 0..14 { tab.press("n") }
+  expect tab.count(css(".misfit")) == 2 and tab.bounding_box(css("#top")).height < 90.0
+  var bottom = 0.0
+  for part in ["#top", ".orders", ".rack", "#end", "#roll", ".inspector", ".till"] {
+    box = tab.bounding_box(css(part))
+    expect box.y >= bottom - 0.5
+    bottom = box.y + box.height
+  }
+
+  expect bottom <= 800.5 and tab.bounding_box(css("#end")).width > 330.0
+  expect not tab.overflows_horizontally(css("html"))
+}
+
+test "on a phone, a finger can drag an order onto the log, and the end holds still meanwhile" {
+  set_time_limit(120s)
+  tab = open_with([], is_phone: true)
+  end = tab.bounding_box(css("#end"))
+  tab.finger_down(css(".orders button:last-of-type"), 100.0, 10.0)
+  tab.finger_move(css("#end"), end.width / 2.0, end.height / 2.0)
+  expect tab.count(css(".orders .filled")) == 1 and tab.bounding_box(css("#end")) == end
+  tab.finger_up()
+  expect saved_boards(tab) == [(-9, -6, 19, 12)]
+}

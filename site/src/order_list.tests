@@ -42,7 +42,7 @@ test "an order says so when another has taken a board that suits it" {
   set_time_limit(120s)
   tab = open_with([(15, -13, 4, 27)], number: 2, roll: 306)
   expect standings(tab)
-    == ["1 board suits it, but other orders took 1", "0 boards suit it", "Filled by board 1"]
+    == ["1 board suits it; other orders took 1", "0 boards suit it", "Filled by board 1"]
 }
 
 test "clicking an order adds one board of its thickness and least width, which Undo removes" {

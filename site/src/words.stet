@@ -75,7 +75,7 @@ pub fn progress(outcome: Outcome) -> Text {
   }
 
   suiting = "{outcome.suiting.with_noun("board suits", "boards suit")} it"
-  if outcome.taken == 0 { suiting } else { "{suiting}, but other orders took {outcome.taken}" }
+  if outcome.taken == 0 { suiting } else { "{suiting}; other orders took {outcome.taken}" }
 }
 
 // Only a board of the order's thickness can have been meant for it.

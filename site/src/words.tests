@@ -17,7 +17,7 @@ test "a filled order names its boards, and an unfilled one counts those that sui
 test "an order that's been outbid says that others took its boards" {
   (b, c) = (order_of(1, 4, 20, 300, :clear, 45), order_of(1, 4, 26, 400, :select, 45))
   expect progress_of([order_of(3, 4, 25, 300, :select, 80), b, c])
-    == ["3 boards suit it, but other orders took 2", "Filled by board 3", "Filled by board 2"]
+    == ["3 boards suit it; other orders took 2", "Filled by board 3", "Filled by board 2"]
 }
 
 test "only a board of the right thickness that doesn't suit is told what's wrong" {
