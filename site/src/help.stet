@@ -44,6 +44,8 @@ pub view HelpButton() {
         </button>
       </header>
       <Rules/>
+      <h3>"Orders"</h3>
+      <OrderRules/>
       <h3>"Prices for a cubic meter"</h3>
       <PriceList/>
       <h3>"Keys"</h3>
@@ -71,6 +73,33 @@ view Rules() {
     <li>
       <b>"A tip:"</b>
       " put a beam through the knotty heart, and roll the log until wide planks slip between the branches."
+    </li>
+  </ul>
+}
+
+view OrderRules() {
+  <p>
+    "Each log has three orders, and they can all be filled at once. Click or drag one to add a board"
+    " of its size."
+  </p>
+  <ul>
+    <li>
+      <b>"A board suits an order"</b>
+      " if its shorter side is exactly that thick, whichever way up it stands, and its width, length"
+      " and grade are at least what's asked. All sizes are in centimeters."
+    </li>
+    <li>
+      <b>"The bonus"</b>
+      " is paid only when an order has all its boards. Every board fetches its list price too."
+    </li>
+    <li>
+      <b>"A board goes to one order"</b>
+      " at most. They're shared out so that the bonuses add up to the most. A tie favors A, then B."
+    </li>
+    <li><b>"Your rank"</b>" goes by the total, but Master sawyer also needs all three orders."</li>
+    <li>
+      <b>"The old sawyer's plan"</b>
+      " would have filled all three. You can see it once the log is sawn."
     </li>
   </ul>
 }
