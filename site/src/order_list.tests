@@ -63,3 +63,12 @@ test "an order that's dragged onto the log lands under the pointer, once" {
   tab.pointer_up()
   expect saved_boards(tab) == [(-4, -9, 19, 12)]
 }
+
+test "with the saw full, the orders are still shared out, but add no more boards" {
+  set_time_limit(120s)
+  offcuts = List.filled_by(36, i => (i % 18 * 3 - 28, i / 18 * 3 + 20, 2, 2))
+  tab = open_with(offcuts + plan_to_order, roll: roll_to_order)
+  expect standings(tab)
+    == ["Filled by boards 38 and 39", "Filled by board 37", "Filled by board 40"]
+  expect tab.is_disabled(css(".orders button:first-of-type"))
+}

@@ -80,13 +80,18 @@ test "the question and the receipt include the bonuses, and the receipt says whe
 }
 
 // Opens the first log as the first release would have saved it.
-fn open_old_save(boards: [(Int, Int, Int, Int)], roll: Int, is_sawn: Bool) -> BrowserTab {
+fn open_old_save(
+  boards: [(Int, Int, Int, Int)],
+  roll: Int,
+  is_sawn: Bool,
+  browser: Str = "tab",
+) -> BrowserTab {
   listed = boards.map(((left, top, width, height)) => {
     "\{\"left\":{left},\"top\":{top},\"width\":{width},\"height\":{height}}"
   })
 
   chalked = "\{\"roll\":{roll},\"plan\":\{\"boards\":[{listed.join(",")}]}}"
-  tab = open_blank_tab()
+  tab = open_blank_tab(browser: browser)
   tab.store(:local, "yard", "\{\"jobs\":[[1,\{\"setup\":{chalked},\"is_sawn\":{is_sawn}}]]}")
   tab.visit("/")
   tab
@@ -138,4 +143,32 @@ test "a log keeps its bonuses if only the yard was saved" {
   tab.store(:local, "sawn_to_order", none)
   tab.reload()
   expect tab.texts(css("#total")) == ["$234"]
+}
+
+// A search found this plan for the first log. Its last board is the only one for a cabinet side.
+const masters_plan: List<(Int, Int, Int, Int)> = [
+  (-15, 10, 20, 7),
+  (-2, 22, 25, 6),
+  (-10, 18, 18, 3),
+  (2, -12, 3, 17),
+  (6, -12, 12, 29),
+  (-26, -8, 6, 20),
+  (-19, -12, 20, 21),
+  (19, -13, 7, 32),
+  (-13, -20, 27, 7),
+  (27, -9, 3, 29),
+]
+
+test "Master sawyer needs all three orders, unless the log was sawn before there were any" {
+  set_time_limit(120s)
+  needs_orders = "Master sawyer needs all three orders."
+  tab = open_with(masters_plan, roll: roll_to_order)
+  expect tab.is_visible("Master sawyer") and not tab.is_visible(needs_orders)
+  for label in ["Board 10, Wide plank 3 × 29", "Remove"] { tab.click(label) }
+  expect tab.is_visible("Head sawyer") and tab.is_visible(needs_orders)
+  saw_it(tab)
+  expect tab.is_visible("Head sawyer") and tab.is_visible(needs_orders)
+  tab.close()
+  old_tab = open_old_save(masters_plan[..9], roll_to_order, is_sawn: true, browser: "old")
+  expect old_tab.is_visible("Master sawyer") and old_tab.is_visible("There's no higher rank.")
 }
