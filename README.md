@@ -82,8 +82,11 @@ filled at once, and one of them wants Select or better.
 | All along a board's usable length, its whole outline and everything within it is inside the bark. No longer stretch of the log is, and nor is an equal one nearer the butt. | bark.stet, runs.stet |
 | A board's knots are exactly those that share a point with it, once it's trimmed to that length. Its grade comes from those alone, and it's Clear just when there are none. The spot that's chosen for a knot's mark is a part of that knot that meets the board. | knots.stet, grades.stet, lumber.stet |
 | A board fetches what the price list says for its size, length and grade. Making it longer or better graded, with nothing else changed, never lowers its price. One under a meter fetches nothing. | prices.stet |
+| A board suits an order just when its shorter side is the order's thickness, and its width, length and grade are at least what's asked. It's found too narrow, too short or too knotty just when it is. | orders.stet |
+| For any three orders, no board goes to two of them, or to one that it doesn't suit, and an order gets all its boards or none. No other sharing pays more, and a tie favors the first order, then the second. | sharing.stet, takings.stet |
+| A plan's lumber is every board's list price, and its bonuses are those of that sharing. With no orders, the total is the lumber. The rank is Master sawyer just when the total is $575 or more and no order is missed. | takings.stet, ranks.stet |
 | The setup that's worked out for a drag has lost no board, and moved none but the one that's held. Only a drag that rolls the log changes its roll. | site/src/grips.stet |
-| Setting up or sawing a log never changes a sawn log's roll or plan, or makes it whole again. A log is sawn just when it's unsawn, has boards, and still has the roll and plan that the call names. The next log that's offered is unsawn, if any is. | yard.stet |
+| Setting up or sawing a log never changes a sawn log's roll or plan, or whether it had orders, or makes it whole again. A log is sawn just when it's unsawn, has boards, and still has the roll and plan that the call names. The next log that's offered is unsawn, if any is. | yard.stet |
 | The page saws a log only by way of `saw` in till.stet, and only after a yes to a question. | site/src/app.stet |
 | Only three short functions in mill.stet write to the browser's storage. | site/src/app.stet |
 
@@ -95,6 +98,8 @@ filled at once, and one of them wants Select or better.
 - The last two rest on Stet's model of a page, which is experimental. They don't say that the plan
   that's sawn is the one that the question described, or that those three functions save the right
   thing. Both are tested, with two tabs and with a tab that hasn't heard of another's save.
+- They take a log's orders as given. Making them up is only tested, and so are the counts that an
+  unfilled order shows, and keeping the old sawyer's plan out of sight until the log is sawn.
 - They say what a drag leaves alone, but not what it does. Code that ignored every drag would
   meet them, and only the tests would catch it.
 - One try is only as good as the browser's storage, and reading that back is only tested. If it's
@@ -110,6 +115,14 @@ that fails is whole again and the others are kept, and the page says so when it 
   wood/numbers.tests, each at one roll, and so does the grain of five. A save in the first release's
   form has to give the same lumber in Chromium. `slow/same-logs-in-javascript.sh` checks the
   fingerprints in the JavaScript that the page runs, so run it after changing wood/ or upgrading Stet.
+- **That a number always gives the same orders, and that they can all be filled at once.** Both are
+  tried on all 9999 logs in order_book.tests, which that script runs too. So is that each log has an
+  order for planks, one for beams and one for Select or better. On 96 of the first 200, a board of
+  the old sawyer's suits two orders.
+- **That what a sawn log fetched never changes.** That rests on the two points above, and on the save
+  saying whether the log had orders. A tab that's still running the first release drops that when it
+  saves, so the page also keeps those logs' numbers under a key of their own. Such a tab shows no
+  bonuses, and a log that it saws has no orders.
 - **Growing a log and rolling it.** All 9999 are bent, tapered and knotty, with their dead branches
   buried and their sound ones not. Checked every 10 cm, each is within the saw's reach and has no
   dent. On sample and generated logs, where a run starts and ends, which knots are in it and which of
@@ -119,17 +132,21 @@ that fails is whole again and the others are kept, and the page says so when it 
   rules'. A board's end and four faces show the wood that was at that place, and no knot shows on a
   Clear board.
 - **The drawings,** by reading pixels back on a few logs. That covers the laid-out faces and ends,
-  both ways up, the knots' arrows, the boards and knots in the glass log, the dashed line, and the
-  sides and tops of the boards that leave the saw.
-- Where a dragged board comes to rest, the totals and the ranks.
+  both ways up, the knots' arrows, the boards and knots in the glass log, the dashed line, the
+  labels' plates, the old sawyer's plan, and the sides and tops of the boards that leave the saw.
+- Where a dragged board comes to rest, and the ranks below Master sawyer.
 - The rest of the page: gestures, drags that are cut short, keys, undo, saving, damaged saves, two
-  tabs, a phone's width, and the figures that it shows. After every step of those tests, a
+  tabs, a phone's first screen, and the figures that it shows. After every step of those tests, a
   `tested claim` checks that a sawn log is shown as it was saved.
 
 ## Other things that a player would notice
 
 - A side is from 2 to 60 cm, and the saw reaches 48 cm from the middle of the butt.
 - A log with no boards on it can't be sawn.
+- If more boards suit an order than it needs, it gets the lowest-numbered ones that the other filled
+  orders can spare.
+- The old sawyer's plan has only the boards for the orders, so it isn't the most that the log can fetch.
+- On a phone, Undo, Redo and Wipe off are icons, and the rack gives only sizes.
 - If another tab changes or saws the log while "Saw the log?" is open, a yes saws nothing, and the
   page says why.
 - Each tab has its own log, but a reload goes to the one that was last opened in any tab.
@@ -142,6 +159,7 @@ that fails is whole again and the others are kept, and the page says so when it 
 |-|-|
 | rules/ | The rules, in whole numbers, with no vars or views |
 | wood/ | Grows a tree from its number, and works out its grain at any point |
+| order_book.stet | Makes up a log's orders, and the old sawyer's plan, from its number |
 | paint/ | The drawings, on a 2D canvas |
 | mill.stet, grips.stet, edits.stet, keys.stet | The state, and what drags, buttons and keys do to it |
 | The rest | A view each |
@@ -149,4 +167,4 @@ that fails is whole again and the others are kept, and the page says so when it 
 It uses Stet's look, data table, dialogs, toasts, tooltips, shortcuts, icons and undo. It leaves out
 extra/gestures and extra/zoomable, which pan and zoom a picture, since every drag here draws, moves
 or rolls something. The sawn lumber is a plain list and not a data table, since each row is a picture
-that needs the whole width.
+that needs the whole width. Nor are the orders a table, since each is a button to drag.

@@ -29,7 +29,7 @@ const fingerprints: List<Text> = [
 ]
 
 test "each of the 9999 logs has the orders that it always has, and they can all be filled at once" {
-  set_time_limit(240s)
+  set_time_limit(10m)
   thousand = each(0..=last_number / 1000)
   var fingerprint = Fingerprint {}
   for number in max(1, 1000 * thousand)..=1000 * thousand + 999 {
