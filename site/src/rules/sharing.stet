@@ -114,6 +114,7 @@ fn deal(needs: Needs, suits: [Group]) -> List<Int?> {
 
   var takers = List<Int?>(), left = needs
   for at, suit in suits {
+    // The prover can find this one by itself, but it's the reason that every need is met.
     invariant can_meet(left, suits[at..]) and is_suited(suits[..at], takers)
     invariant takers.count(it => it == 0) + left.first == needs.first
     invariant takers.count(it => it == 1) + left.second == needs.second
