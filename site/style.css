@@ -177,7 +177,7 @@ canvas { display: block; width: 100%; }
 }
 
 .usable { display: flex; gap: 0.5rem; align-items: center; white-space: nowrap; }
-.run-bar { flex: none; width: clamp(3.2rem, 100cqw - 28.5rem, 6rem); height: auto; }
+.run-bar { flex: none; width: 6rem; height: auto; }
 .run-bar .lost { fill: #f0574a; }
 .run-bar .kept { fill: #e3b87c; }
 .run-bar circle { fill: #9a4a17; }
@@ -378,6 +378,10 @@ canvas { display: block; width: 100%; }
   .old-plan table { font-size: 0.8rem; }
 }
 
+@container (max-width: 35rem) {
+  .run-bar { width: 4.2rem; }
+}
+
 @container (max-width: 31rem) {
   .tally table { font-size: 0.8rem; }
   .tally :is(th, td) { padding-inline: 0.25rem; }
@@ -385,4 +389,5 @@ canvas { display: block; width: 100%; }
   .tally :is(th, td):last-child { padding-inline-end: 0.5rem; }
   .tally th svg { display: none; }
   .usable { flex-direction: column; gap: 0.15rem; align-items: start; }
+  .run-bar { width: 3.2rem; }
 }
