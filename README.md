@@ -143,8 +143,8 @@ that fails is whole again and the others are kept, and the page says so when it 
 
 - A side is from 2 to 60 cm, and the saw reaches 48 cm from the middle of the butt.
 - A log with no boards on it can't be sawn.
-- If more boards suit an order than it needs, it gets the lowest-numbered ones that the other filled
-  orders can spare.
+- Where there's a choice of boards, each in turn goes to the first of the filled orders that can take
+  it without leaving another short.
 - The old sawyer's plan has only the boards for the orders, so it isn't the most that the log can fetch.
 - On a phone, Undo, Redo and Wipe off are icons, and the rack gives only sizes.
 - If another tab changes or saws the log while "Saw the log?" is open, a yes saws nothing, and the
