@@ -6,6 +6,7 @@ out with the grain that its rings really give it.
 
 - **Add a board** by dragging a size from the rack, or by drawing on the wood. Drag it to move it,
   and drag a corner to resize it.
+- **Split a board** in two with its Split tool, or the S key.
 - **Cut to order.** Each log has three orders, which pay a bonus. Click or drag one to add a board of
   its size.
 - **Roll the log** by dragging its bark or the dial. The boards stay square to the saw.
@@ -46,12 +47,28 @@ filled at once, and one of them wants Select or better.
 - **It pays its bonus** only when it has all its boards. Every board fetches its list price too.
 - **The boards are shared out** so that the bonuses add up to the most, and none goes to two orders. A
   tie favors the first order, and then the second. An order that isn't filled takes no boards.
+- **A picked board** says which order it goes to, if any, and then what's wrong with it for each order
+  of its thickness that it doesn't suit.
 - **The ranks** go by the total, with the bonuses. They start at $150, $300, $450 and $575 for any log,
   though some logs are kinder than others. The last, Master sawyer, also needs all three orders.
 - **The old sawyer's plan** is a roll and boards that would have filled all three. It can be seen once
   the log is sawn, and never before.
 - **A log that was sawn before there were orders** has none, and no old sawyer's plan. It keeps its
   receipt and its rank, even Master sawyer.
+
+## Splitting a board
+
+Split saws the picked board's thickness down the middle, into two equal boards that are as wide as it
+was and stand in its place.
+
+- **A flat board** gives an upper and a lower one. One on edge, or a square one, gives a left and a
+  right one.
+- **The blade takes 1 cm,** so a board that's 9 cm thick gives two of 4. Sizes are whole, so one of
+  10 cm also gives two of 4, with 2 cm between them.
+- **The upper or left one** keeps the number and stays picked, and the other is the plan's last board.
+  Each has its own length, grade and price. The roll and the other boards stay as they were.
+- **It's saved** like any other change, and is one step of Undo.
+- **It does nothing, and says why,** if the board is under 5 cm thick or there are already 40 boards.
 
 ## Limits
 
@@ -63,6 +80,9 @@ filled at once, and one of them wants Select or better.
 
 ## Questions that the brief leaves open
 
+- *How does a board of even thickness split, when its halves would end in half a centimeter?* They're
+  rounded down and keep the board's two outer faces, so the spare centimeter goes with the cut.
+  Refusing would have left no size on the rack that could be split.
 - *Is "one try" one log?* Here it's one try at each log. They're numbered from 1 to 9999, and a
   number gives everyone the same log. Plans and sawn logs are kept in the browser, so clearing its
   storage gives fresh tries.
@@ -146,6 +166,7 @@ that fails is whole again and the others are kept, and the page says so when it 
 - Where there's a choice of boards, each in turn goes to the first of the filled orders that can take
   it without leaving another short.
 - The old sawyer's plan has only the boards for the orders, so it isn't the most that the log can fetch.
+- Notices keep clear of the total, "Saw the log" and the picked board's tools.
 - On a phone, Undo, Redo and Wipe off are icons, and the rack gives only sizes.
 - If another tab changes or saws the log while "Saw the log?" is open, a yes saws nothing, and the
   page says why.
