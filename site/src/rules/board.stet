@@ -5,6 +5,9 @@ pub const blade_width = 1
 pub const min_side = 2
 pub const max_side = 60
 
+// A thinner board has no room for two halves and the blade.
+pub const thinnest_to_split = 2 * min_side + blade_width
+
 // The saw reaches this far from the middle, both across and up and down.
 pub const saw_reach = 48
 
@@ -39,6 +42,32 @@ pub fn Board.bottom(self) -> Int { @top + @height }
 pub fn Board.thickness(self) -> Int { min(@width, @height) }
 
 pub fn Board.breadth(self) -> Int { max(@width, @height) }
+
+// The two boards that this gives if its thickness is sawn down the middle, with the upper or left
+// one first. Sizes are whole, so an even thickness loses a spare centimeter along with the cut.
+pub fn Board.halves(self) -> (Board, Board)? {
+  claim (result is none) == (@width < 5 or @height < 5)
+  claim if result is some((upper, lower)) and @height < @width {
+    upper == Board { ..self, height: upper.height }
+      and lower == Board { ..upper, top: lower.top }
+      and lower.top + lower.height == @top + @height
+      and 1 <= lower.top - (upper.top + upper.height) <= 2
+  }
+  claim if result is some((left, right)) and @height >= @width {
+    left == Board { ..self, width: left.width }
+      and right == Board { ..left, left: right.left }
+      and right.left + right.width == @left + @width
+      and 1 <= right.left - (left.left + left.width) <= 2
+  }
+
+  if @thickness() < thinnest_to_split { return none }
+  half = (@thickness() - blade_width) / 2
+  if @height < @width {
+    (Board { ..self, height: half }, Board { ..self, top: @bottom() - half, height: half })
+  } else {
+    (Board { ..self, width: half }, Board { ..self, left: @right() - half, width: half })
+  }
+}
 
 // Whether the blade can pass between the two.
 pub fn are_apart(a: Board, b: Board) -> Bool {

@@ -51,6 +51,38 @@ pub fn Plan.replace(edit self, index: Int, board: Board) -> ignorable Bool {
   true
 }
 
+// Saws the board at `index` in two. Its first half keeps its position, and the other goes last.
+pub fn Plan.split(edit self, index: Int) -> ignorable Bool {
+  spec before = old @boards
+  claim result
+    == (0 <= index < before.size < 40 and min(before[index].width, before[index].height) >= 5)
+  claim if result {
+    before[index].halves() is some((kept, added))
+      and @boards == before.with_item_at(index, kept) + [added]
+  } else {
+    @boards == before
+  }
+
+  // No other board is moved or renumbered, and neither half takes wood that the board didn't have.
+  claim every i, other in before { i == index or @boards[i] == other }
+  claim if result {
+    is_within(@boards[index], before[index]) and is_within(@boards[before.size], before[index])
+  }
+
+  if @is_full() { return false }
+  (first, second) = @boards.get(index)?.halves() else return false
+  @boards[index] = first
+  @boards.push(second)
+  true
+}
+
+spec fn is_within(inner: Board, outer: Board) -> Bool {
+  outer.left <= inner.left
+    and inner.left + inner.width <= outer.left + outer.width
+    and outer.top <= inner.top
+    and inner.top + inner.height <= outer.top + outer.height
+}
+
 pub fn Plan.remove(edit self, index: Int) {
   claim @boards
     == if 0 <= index < old @boards.size { (old @boards).without(index) } else { old @boards }
