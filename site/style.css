@@ -150,7 +150,7 @@ canvas { display: block; width: 100%; }
 
 .inspector p { margin: 0; }
 .inspector .misfit { color: var(--amber); }
-.inspector .tools { display: flex; flex-wrap: wrap; gap: 0.4rem; align-items: center; }
+.inspector .tools { display: flex; flex-wrap: wrap; gap: 0.25rem; align-items: center; }
 .inspector h2 { margin: 0 auto 0 0; font-size: 1.1rem; }
 .inspector input { width: 4rem; }
 
@@ -366,9 +366,9 @@ canvas { display: block; width: 100%; }
 
   .bench { --room-for-end: 100svh - 28.5rem; }
   .inspector { gap: 0.1rem; padding: 0.2rem 0.5rem; }
-  .inspector .tools { gap: 0.2rem; }
-  .inspector h2 { font-size: 0.95rem; }
-  .inspector input { width: 3rem; padding-inline: 0.4rem; }
+  .inspector .tools { gap: 0; margin-inline-end: -0.5rem; }
+  .inspector h2 { font-size: 0.9rem; }
+  .inspector input { width: 2.5rem; margin-inline: 0.1rem; padding-inline: 0.1rem; text-align: center; }
   .inspector p { font-size: 0.78rem; line-height: 1.25; }
   .till { gap: 0.5rem; padding: 0.3rem 0.5rem; }
   .till #total { font-size: 1.6rem; }

@@ -1,5 +1,5 @@
-import test_tabs { css, open_blank_tab, open_tab }
-import ./sawyer { full_plan, open_with, saved_boards, saw_it }
+import test_tabs { BrowserTab, css, open_blank_tab, open_tab }
+import ./sawyer { full_plan, open_with, plan_to_split, roll_to_order, saved_boards, saw_it }
 
 with test_tabs
 
@@ -48,12 +48,7 @@ test "nothing that's clicked or typed at random makes the page panic" {
   tab.run_random_steps(50)
 }
 
-// The last board is as thick as two of the orders and suits neither, so there's much to say of it.
-test "a phone's first screen has the orders, the end, the picked board's tools and the total" {
-  set_time_limit(120s)
-  tab = open_with(full_plan + [(16, 10, 3, 14)], is_phone: true)
-  for _ in 0..14 { tab.press("n") }
-  expect tab.count(css(".misfit")) == 2 and tab.bounding_box(css("#top")).height < 90.0
+fn expect_all_on_first_screen(tab: BrowserTab) {
   var bottom = 0.0
   for part in ["#top", ".orders", ".rack", "#end", "#roll", ".inspector", ".till"] {
     box = tab.bounding_box(css(part))
@@ -63,6 +58,38 @@ test "a phone's first screen has the orders, the end, the picked board's tools a
 
   expect bottom <= 800.5 and tab.bounding_box(css("#end")).width > 330.0
   expect not tab.overflows_horizontally(css("html"))
+    and not tab.overflows_horizontally(css(".tools"))
+}
+
+// The last board is as thick as two of the orders and suits neither, so there's much to say of it.
+test "a phone's first screen has the orders, the end, the picked board's tools and the total" {
+  set_time_limit(120s)
+  tab = open_with(full_plan + [(16, 10, 3, 14)], is_phone: true)
+  for _ in 0..14 { tab.press("n") }
+  expect tab.count(css(".misfit")) == 2 and tab.bounding_box(css("#top")).height < 90.0
+  expect_all_on_first_screen(tab)
+}
+
+test "on a phone, a tap splits a board, with everything on the first screen before and after" {
+  set_time_limit(120s)
+  tab = open_with(plan_to_split, roll: roll_to_order, is_phone: true)
+  end = tab.bounding_box(css("#end"))
+  tab.finger_down(css("#end"), end.width * 0.48, end.height * 0.48)
+  tab.finger_up()
+  expect_all_on_first_screen(tab)
+  tab.tap("Split")
+  expect_all_on_first_screen(tab)
+  expect saved_boards(tab) == [(-5, -9, 3, 15), (23, -16, 3, 28), (3, -8, 19, 12), (-1, -9, 3, 15)]
+  expect tab.texts(css("#total")) == ["$234"]
+}
+
+test "the picked board's tools keep to one row, on a small phone and in the narrowest side panel" {
+  set_time_limit(120s)
+  width = each(360, 970)
+  tab = open_with(full_plan, is_phone: width == 360)
+  tab.resize(width, 800)
+  tab.click("Board 10, Plank 18 × 5")
+  expect tab.bounding_box(css(".tools")).height < 50.0
 }
 
 test "on a phone, a finger can drag an order onto the log, and the end holds still meanwhile" {

@@ -1,7 +1,7 @@
 // The changes that buttons and keys make to the plan. Each one says so if it can't be made.
 import widgets/toasts
 import ./mill
-import ./rules/board { Board, Side, board_at, max_side, min_side }
+import ./rules/board { Board, Side, board_at, max_side, min_side, thinnest_to_split }
 import ./rules/fitting { Wish, nearest_place, resized, wish_around, wish_for }
 import ./rules/plan { Plan, max_boards }
 import ./rules/yard { Setup }
@@ -35,6 +35,21 @@ pub fn complain_of_side() {
 
 pub fn duplicate() {
   if mill.selected_piece is some(piece) { add_near(wish_for(piece.board)) }
+}
+
+pub fn split() {
+  index = mill.selected else return
+  board = mill.selected_piece?.board else return
+  var plan = copy mill.setup.plan
+  if plan.split(index) {
+    commit(plan)
+  } else if board.halves() is none {
+    complain(
+      "Board {index + 1} is too thin to split. It has to be at least {thinnest_to_split} cm thick."
+    )
+  } else {
+    complain_of_full_saw()
+  }
 }
 
 pub fn remove() {

@@ -39,6 +39,9 @@ view Tools(number: Int, piece: Piece) {
     <button class="ghost icon" aria-label="Turn" data-tip="Turn" on.click={edits.turn()}>
       <Icon name={icons.rotate_cw_square}/>
     </button>
+    <button class="ghost icon" aria-label="Split" data-tip="Split" on.click={edits.split()}>
+      <Icon name={icons.square_split_horizontal}/>
+    </button>
     <button class="ghost icon" aria-label="Copy" data-tip="Copy" on.click={edits.duplicate()}>
       <Icon name={icons.copy_plus}/>
     </button>

@@ -8,6 +8,7 @@ pub type Key =
   | grow(across: Int, down: Int)
   | roll(degrees: Int)
   | turn
+  | split
   | duplicate
   | remove
   | next
@@ -27,6 +28,7 @@ pub const commands: List<Command<Key>> = [
   Command { id: :roll(-1), label: "Roll left", keys: "[" },
   Command { id: :roll(1), label: "Roll right", keys: "]" },
   Command { id: :turn, label: "Turn the board", keys: "t" },
+  Command { id: :split, label: "Split the board", keys: "s" },
   Command { id: :duplicate, label: "Copy the board", keys: "c" },
   Command { id: :remove, label: "Remove the board", keys: "delete" },
   Command { id: :remove, label: "Remove the board", keys: "backspace" },
@@ -59,6 +61,7 @@ fn run(key: Key) {
     }
     :roll(degrees) => edits.roll_by(degrees)
     :turn => edits.turn()
+    :split => edits.split()
     :duplicate => edits.duplicate()
     :remove => edits.remove()
     :next => edits.select_next()
