@@ -42,6 +42,8 @@ pub fn split() {
   board = mill.selected_piece?.board else return
   var plan = copy mill.setup.plan
   if plan.split(index) {
+    // A drag that's still under way gets a step of its own, so that Undo takes back just the split.
+    mill.commit(mill.setup)
     commit(plan)
   } else if board.halves() is none {
     complain(
@@ -99,7 +101,7 @@ fn put_in_place(found: Board?, attempt: Str) {
 
 // A key that's held down would otherwise fill the screen with toasts.
 pub action complain(text: Text) {
-  skip if running
+  skip if running for text
 
   toasts.show(text, duration: 2s)
   await sleep(2s)

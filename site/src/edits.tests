@@ -85,3 +85,24 @@ test "Split says why if the board is too thin or the saw is full, and changes no
   expect tab.is_visible(complaint) and tab.count(css(".toast")) == 1
   expect saved_boards(tab) == boards and tab.is_disabled("Undo")
 }
+
+test "Split says why even just after another tool's complaint, and only once if S is held" {
+  set_time_limit(120s)
+  tab = open_with([(0, 0, 20, 2)])
+  for key in ["n", "shift+up", "s", "s", "s"] { tab.press(key) }
+  expect tab.is_visible(too_thin) and tab.count(css(".toast")) == 2
+}
+
+test "if a finger is still rolling the log when Split is clicked, Undo takes back just the split" {
+  set_time_limit(120s)
+  tab = open_with([(9, -16, 9, 25)], is_phone: true)
+  tab.press("n")
+  side = tab.bounding_box(css("#end")).width
+  tab.finger_down(css("#end"), side * 0.5, side * 0.02)
+  tab.finger_move(css("#end"), side * 0.98, side * 0.5)
+  tab.click("Split")
+  tab.finger_up()
+  expect saved_boards(tab).size == 2 and saved_setup(tab).roll == 90
+  tab.click("Undo")
+  expect saved_boards(tab) == [(9, -16, 9, 25)] and saved_setup(tab).roll == 90
+}
