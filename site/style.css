@@ -149,6 +149,7 @@ canvas { display: block; width: 100%; }
 }
 
 .inspector p { margin: 0; }
+.inspector .destination { color: var(--filled); }
 .inspector .misfit { color: var(--amber); }
 .inspector .tools { display: flex; flex-wrap: wrap; gap: 0.25rem; align-items: center; }
 .inspector h2 { margin: 0 auto 0 0; font-size: 1.1rem; }

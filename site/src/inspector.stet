@@ -5,13 +5,16 @@ import ./edits
 import ./mill
 import ./rules/board { max_side, min_side }
 import ./rules/lumber { Piece }
-import ./words { misfit, verdict }
+import ./words { destination, misfit, verdict }
 
 pub view Inspector() {
   <section class="inspector" aria-label="The board that's picked" tabindex="-1">
     if mill.selected is some(index) and mill.selected_piece is some(piece) {
       <Tools key={index} number={index + 1} piece={piece}/>
       <div role="status">
+        if destination(mill.takings.outcomes, index) is some(words) {
+          <p class="destination">{words}</p>
+        }
         <p>{verdict(piece)}</p>
         for position, outcome in mill.takings.outcomes key position {
           if misfit(outcome.order, piece) is some(words) { <p class="misfit">{words}</p> }

@@ -1,6 +1,7 @@
 import test_tabs { css, open_tab, wait }
 import ./sawyer {
-  chalk_four_boards, drag_on_end, open_with, plan_to_order, roll_to_order, saved_boards,
+  chalk_four_boards, drag_on_end, open_with, plan_to_order, plan_to_split, roll_to_order,
+  saved_boards,
 }
 
 with test_tabs
@@ -113,4 +114,28 @@ test "a picked board says what's wrong with it for each order of its thickness" 
     == ["For Fence rails, it's too narrow.", "For Cabinet sides, it's too narrow and too knotty."]
   tab.click("Board 4, Beam 19 × 12")
   expect tab.count(css(".misfit")) == 0
+}
+
+test "a picked board says first which order it goes to" {
+  set_time_limit(120s)
+  tab = open_with(plan_to_split, roll: roll_to_order)
+  for key in ["n", "s"] { tab.press(key) }
+  expect tab.texts(css(".inspector p:first-child, .misfit"))
+    == ["It goes to Fence rails.", "For Cabinet sides, it's too narrow and too knotty."]
+  for purpose in ["Cabinet sides", "Mantelpiece", "Fence rails"] {
+    tab.press("n")
+    expect tab.texts(css(".destination")) == ["It goes to {purpose}."]
+  }
+}
+
+test "a board names no order if it suits none, or if the one that it suits isn't filled" {
+  set_time_limit(120s)
+  tab = open_with([(-10, -12, 15, 15)])
+  for key in ["n", "s", "s"] { tab.press(key) }
+  expect tab.texts(css(".destination")) == ["It goes to Fence rails."]
+  tab.click("Board 2, Plank 7 × 15")
+  expect tab.count(css(".destination")) == 0
+  for key in ["n", "delete", "n"] { tab.press(key) }
+  expect tab.texts(css(".tools h2")) == ["Board 1"] and tab.is_visible("1 board suits it")
+  expect tab.count(css(".destination")) == 0
 }

@@ -78,6 +78,12 @@ pub fn progress(outcome: Outcome) -> Text {
   if outcome.taken == 0 { suiting } else { "{suiting}; other orders took {outcome.taken}" }
 }
 
+// `board` is a position in the plan. It's none if no order gets that board.
+pub fn destination(outcomes: [Outcome], board: Int) -> Text? {
+  taker = try outcomes.first_where(outcome => outcome.boards.has(board))
+  "It goes to {taker.order.purpose}."
+}
+
 // Only a board of the order's thickness can have been meant for it.
 pub fn misfit(order: Order, piece: Piece) -> Text? {
   if piece.board.thickness() != order.thickness or order.accepts(piece) { return none }
