@@ -5,7 +5,7 @@ import extra/data_table { column }
 import widgets/dialog
 import widgets/shortcuts
 import ./keys
-import ./rules/board { blade_width }
+import ./rules/board { blade_width, thinnest_to_split }
 import ./rules/grades { Grade }
 import ./rules/prices { Kind, firewood_under, short_under }
 import ./words { money }
@@ -69,6 +69,12 @@ view Rules() {
       <b>"The knots"</b>
       " in that run set its grade. A sound knot, which is brown, is one point, and a dead one, which is"
       " black, is two. No points is Clear, 1 or 2 is Select, 3 to 5 is Common, and more is Rustic."
+    </li>
+    <li>
+      <b>"Split"</b>
+      " saws the picked board's thickness down the middle, into two equal boards. A flat board gives"
+      " an upper and a lower one, and any other a left and a right one. It has to be at least"
+      " {thinnest_to_split} cm thick. Sizes are whole, so 9 cm and 10 cm both give two of 4."
     </li>
     <li>
       <b>"A tip:"</b>
