@@ -301,6 +301,12 @@ canvas { display: block; width: 100%; }
 .help :is(p, li) { max-width: none; }
 .help .shortcuts { display: grid; grid-template-columns: repeat(auto-fit, minmax(14rem, 1fr)); gap: 0 2rem; }
 
+/* Notices keep to the left half of the window, away from the side panel's tools and till. Stet has
+   a list of its own, #notices, for such things as full storage. */
+
+.toasts { --toasts-inset: 4rem 50% auto auto; }
+#notices { inset: auto 50% 1rem auto; margin: 0; }
+
 /* On a phone or an upright tablet, everything goes in one column. The first screen has the orders,
    the rack, the end, the picked board's tools and the total, so the end gets what the rest leave. */
 
@@ -344,6 +350,21 @@ canvas { display: block; width: 100%; }
   .side-panel > .inspector { order: 1; align-content: start; }
   .tally { flex: none; width: 100%; margin-inline: 0; padding-inline: 0; }
   .till { position: sticky; bottom: 0; z-index: 3; gap: 0.75rem; }
+
+  /* Notices go over the title, or just above the till once the tools have been scrolled up. */
+  .toasts, #notices {
+    --margin: 0.15rem;
+    --toasts-inset: var(--margin) 0.5rem auto auto;
+    width: min(24rem, 100vw - 1rem);
+    max-width: none;
+  }
+
+  body:has(.inspector.high) :is(.toasts, #notices) { --toasts-inset: auto 0.5rem calc(5rem + var(--margin)) auto; }
+  body:has(> #notices:popover-open) .toasts { --margin: 2.6rem; }
+  #notices { inset: var(--toasts-inset); }
+  .toast, #notices { padding: 0.15rem 0.6rem; font-size: 0.78rem; line-height: 1.25; }
+  .toast { margin: 0 0 0.15rem; }
+  #notices > * { margin-block: 0.15rem; }
 
   .outfeed { padding-inline: 0.75rem; }
   .sawing, .sawing.running, .lumber li, .old-plan { grid-template-columns: minmax(0, 1fr); }

@@ -8,7 +8,19 @@ import ./rules/lumber { Piece }
 import ./words { destination, misfit, verdict }
 
 pub view Inspector() {
-  <section class="inspector" aria-label="The board that's picked" tabindex="-1">
+  // Whether this is in the window's upper half. On a phone, notices keep to the other one.
+  var is_high = false
+
+  task follow_scrolling {
+    await next_draw()
+    loop {
+      top = document.element("section.inspector").get_bounding_client_rect().top
+      @is_high = top < F64(Window.size().1) / 2.0
+      await Window.wait_for(["scroll", "resize"])
+    }
+  }
+
+  <section class="inspector" class.high={@is_high} aria-label="The board that's picked" tabindex="-1">
     if mill.selected is some(index) and mill.selected_piece is some(piece) {
       <Tools key={index} number={index + 1} piece={piece}/>
       <div role="status">
