@@ -99,6 +99,7 @@ was and stand in its place.
 | Rule | Where |
 |-|-|
 | A board's size and place are whole centimeters, and any two boards in a plan are at least the blade's 1 cm apart. The rules only refuse a board if the saw can't cut that size there, if it would touch another, or if it's a forty-first. | board.stet, plan.stet |
+| A split gives two boards of one size, within the old board's outline, as wide as it was and on its two outer faces, with 1 or 2 cm between them. The upper or left one keeps its number, the other goes last, and no other board is moved or renumbered. It's refused just when the board is under 5 cm thick or there are already 40. | board.stet, plan.stet |
 | All along a board's usable length, its whole outline and everything within it is inside the bark. No longer stretch of the log is, and nor is an equal one nearer the butt. | bark.stet, runs.stet |
 | A board's knots are exactly those that share a point with it, once it's trimmed to that length. Its grade comes from those alone, and it's Clear just when there are none. The spot that's chosen for a knot's mark is a part of that knot that meets the board. | knots.stet, grades.stet, lumber.stet |
 | A board fetches what the price list says for its size, length and grade. Making it longer or better graded, with nothing else changed, never lowers its price. One under a meter fetches nothing. | prices.stet |
@@ -120,6 +121,8 @@ was and stand in its place.
   thing. Both are tested, with two tabs and with a tab that hasn't heard of another's save.
 - They take a log's orders as given. Making them up is only tested, and so are the counts that an
   unfilled order shows, and keeping the old sawyer's plan out of sight until the log is sawn.
+- They say what a split does to a plan. It's only tested that the page splits the picked board, keeps
+  the roll, saves the split or says why there's none, and that one Undo takes it back.
 - They say what a drag leaves alone, but not what it does. Code that ignored every drag would
   meet them, and only the tests would catch it.
 - One try is only as good as the browser's storage, and reading that back is only tested. If it's
@@ -156,8 +159,8 @@ that fails is whole again and the others are kept, and the page says so when it 
   labels' plates, the old sawyer's plan, and the sides and tops of the boards that leave the saw.
 - Where a dragged board comes to rest, and the ranks below Master sawyer.
 - The rest of the page: gestures, drags that are cut short, keys, undo, saving, damaged saves, two
-  tabs, a phone's first screen, and the figures that it shows. After every step of those tests, a
-  `tested claim` checks that a sawn log is shown as it was saved.
+  tabs, a phone's first screen, where notices go, and the figures and words that it shows. After every
+  step of those tests, a `tested claim` checks that a sawn log is shown as it was saved.
 
 ## Other things that a player would notice
 
@@ -166,7 +169,10 @@ that fails is whole again and the others are kept, and the page says so when it 
 - Where there's a choice of boards, each in turn goes to the first of the filled orders that can take
   it without leaving another short.
 - The old sawyer's plan has only the boards for the orders, so it isn't the most that the log can fetch.
-- Notices keep clear of the total, "Saw the log" and the picked board's tools.
+- Notices keep clear of the total, "Saw the log" and the picked board's tools. On a desktop they're in
+  the window's left half. On a phone they cover the title and "Rules and prices", and move to just
+  above the total once the tools have been scrolled into the upper half.
+- A tool's complaint isn't repeated within two seconds, but a different one shows at once.
 - On a phone, Undo, Redo and Wipe off are icons, and the rack gives only sizes.
 - If another tab changes or saws the log while "Saw the log?" is open, a yes saws nothing, and the
   page says why.
