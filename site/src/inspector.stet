@@ -20,7 +20,12 @@ pub view Inspector() {
     }
   }
 
-  <section class="inspector" class.high={@is_high} aria-label="The board that's picked" tabindex="-1">
+  <section
+    class="inspector"
+    class.high={@is_high}
+    aria-label="The board that's picked"
+    tabindex="-1"
+  >
     if mill.selected is some(index) and mill.selected_piece is some(piece) {
       <Tools key={index} number={index + 1} piece={piece}/>
       <div role="status">

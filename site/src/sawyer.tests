@@ -103,7 +103,9 @@ pub const plan_to_order: List<(Int, Int, Int, Int)> = [
 ]
 
 // The same boards, but with the two fence rails still in one piece.
-pub const plan_to_split: List<(Int, Int, Int, Int)> = [(-5, -9, 7, 15), (23, -16, 3, 28), (3, -8, 19, 12)]
+pub const plan_to_split: List<(Int, Int, Int, Int)> = [
+  (-5, -9, 7, 15), (23, -16, 3, 28), (3, -8, 19, 12),
+]
 
 pub fn saw_it(tab: BrowserTab) {
   tab.click("Saw the log")

@@ -53,6 +53,7 @@ pub fn Board.halves(self) -> (Board, Board)? {
       and lower.top + lower.height == @top + @height
       and 1 <= lower.top - (upper.top + upper.height) <= 2
   }
+
   claim if result is some((left, right)) and @height >= @width {
     left == Board { ..self, width: left.width }
       and right == Board { ..left, left: right.left }
