@@ -351,7 +351,8 @@ canvas { display: block; width: 100%; }
   .tally { flex: none; width: 100%; margin-inline: 0; padding-inline: 0; }
   .till { position: sticky; bottom: 0; z-index: 3; gap: 0.75rem; }
 
-  /* Notices go over the title, or just above the till once the tools have been scrolled up. */
+  /* Notices go over the title, or just above the till once the tools have been scrolled up.
+     That goes by classes on .mill, since body:has() would slow every roll. */
   .toasts, #notices {
     --margin: 0.15rem;
     --toasts-inset: var(--margin) 0.5rem auto auto;
@@ -359,8 +360,8 @@ canvas { display: block; width: 100%; }
     max-width: none;
   }
 
-  body:has(.inspector.high) :is(.toasts, #notices) { --toasts-inset: auto 0.5rem calc(5rem + var(--margin)) auto; }
-  body:has(> #notices:popover-open) .toasts { --margin: 2.6rem; }
+  .tools-high .toasts, .tools-high ~ #notices { --toasts-inset: auto 0.5rem calc(5rem + var(--margin)) auto; }
+  .has-notice .toasts { --margin: 2.6rem; }
   #notices { inset: var(--toasts-inset); }
   .toast, #notices { padding: 0.15rem 0.6rem; font-size: 0.78rem; line-height: 1.25; }
   .toast { margin: 0 0 0.15rem; }

@@ -1,4 +1,5 @@
 import icons { Icon }
+import notices
 import widgets/dialog
 import widgets/toasts
 import widgets/tooltips
@@ -29,7 +30,12 @@ claim never uses Storage.set except [mill.save, mill.saw, mill.remember]
 claim never uses Yard.new except [mill.saved]
 
 view Page() {
-  <div class="mill dark" on.keydown={keys.press(event)}>
+  <div
+    class="mill dark"
+    class.tools-high={inspector.is_high and not mill.is_sawn}
+    class.has-notice={not notices.all.is_empty()}
+    on.keydown={keys.press(event)}
+  >
     <header id="top">
       <hgroup>
         <h1>"Boards from a Crooked Log"</h1>

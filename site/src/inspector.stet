@@ -7,10 +7,10 @@ import ./rules/board { max_side, min_side }
 import ./rules/lumber { Piece }
 import ./words { destination, misfit, verdict }
 
-pub view Inspector() {
-  // Whether this is in the window's upper half. On a phone, notices keep to the other one.
-  var is_high = false
+// Whether the tools are in the window's upper half. On a phone, notices keep to the other one.
+pub var is_high = false
 
+pub view Inspector() {
   task follow_scrolling {
     await next_draw()
     loop {
@@ -20,12 +20,7 @@ pub view Inspector() {
     }
   }
 
-  <section
-    class="inspector"
-    class.high={@is_high}
-    aria-label="The board that's picked"
-    tabindex="-1"
-  >
+  <section class="inspector" aria-label="The board that's picked" tabindex="-1">
     if mill.selected is some(index) and mill.selected_piece is some(piece) {
       <Tools key={index} number={index + 1} piece={piece}/>
       <div role="status">
