@@ -98,35 +98,36 @@ was and stand in its place.
 
 | Rule | Where |
 |-|-|
-| A board's size and place are whole centimeters, and any two boards in a plan are at least the blade's 1 cm apart. The rules only refuse a board if the saw can't cut that size there, if it would touch another, or if it's a forty-first. | board.stet, plan.stet |
-| A split gives two boards of one size, within the old board's outline, as wide as it was and on its two outer faces, with 1 or 2 cm between them. The upper or left one keeps its number, the other goes last, and no other board is moved or renumbered. It's refused just when the board is under 5 cm thick or there are already 40. | board.stet, plan.stet |
-| All along a board's usable length, its whole outline and everything within it is inside the bark. No longer stretch of the log is, and nor is an equal one nearer the butt. | bark.stet, runs.stet |
-| A board's knots are exactly those that share a point with it, once it's trimmed to that length. Its grade comes from those alone, and it's Clear just when there are none. The spot that's chosen for a knot's mark is a part of that knot that meets the board. | knots.stet, grades.stet, lumber.stet |
-| A board fetches what the price list says for its size, length and grade. Making it longer or better graded, with nothing else changed, never lowers its price. One under a meter fetches nothing. | prices.stet |
-| A board suits an order just when its shorter side is the order's thickness, and its width, length and grade are at least what's asked. It's found too narrow, too short or too knotty just when it is. | orders.stet |
-| For any three orders, no board goes to two of them, or to one that it doesn't suit, and an order gets all its boards or none. No other sharing pays more, and a tie favors the first order, then the second. | sharing.stet, takings.stet |
-| A plan's lumber is every board's list price, and its bonuses are those of that sharing. With no orders, the total is the lumber. The rank is Master sawyer just when the total is $575 or more and no order is missed. | takings.stet, ranks.stet |
-| The setup that's worked out for a drag has lost no board, and moved none but the one that's held. Only a drag that rolls the log changes its roll. | site/src/grips.stet |
-| Setting up or sawing a log never changes a sawn log's roll or plan, or whether it had orders, or makes it whole again. A log is sawn just when it's unsawn, has boards, and still has the roll and plan that the call names. The next log that's offered is unsawn, if any is. | yard.stet |
-| The page saws a log only by way of `saw` in till.stet, and only after a yes to a question. | site/src/app.stet |
-| Only three short functions in mill.stet write to the browser's storage. | site/src/app.stet |
+| **Boards** have whole sizes and places, and any two are at least the blade's 1 cm apart. A board is refused a place only if the saw can't cut that size there, if it would touch another, or if there are already 40. | board.stet, plan.stet |
+| **A split** gives two boards of one size, within the old outline. They keep its width and its two outer faces, with 1 or 2 cm between them. The upper or left one keeps the number, the other goes last, and no other board is moved or renumbered. It's refused just when the board is under 5 cm thick or there are already 40. | board.stet, plan.stet |
+| **A board's usable length** is its longest unbroken run that's wholly inside the bark. Of two that tie, it's the one nearer the butt. | bark.stet, runs.stet |
+| **A board's grade** comes from just the knots that reach into its usable length, and it's Clear just when there are none. The spot for a knot's mark is a part of that knot that meets the board. | knots.stet, grades.stet, lumber.stet |
+| **A board's price** is what the list says for its size, length and grade. More length or a better grade, by itself, never lowers it. A board under a meter fetches nothing. | prices.stet |
+| **A board suits an order** just when its shorter side is the order's thickness, and its width, length and grade are at least what's asked. It's found too narrow, too short or too knotty just when it is. | orders.stet |
+| **The boards are shared out** among the orders in the way that pays the most. A tie favors the first order, then the second. No board goes to two orders, or to one that it doesn't suit, and an order gets all its boards or none. | sharing.stet, takings.stet |
+| **The total** is the lumber plus the bonuses. It's proved that the lumber is the sum of the boards' prices, and that the bonuses are those of the filled orders. Adding the two together is only tested. | takings.stet |
+| **Master sawyer** is given just when the total is $575 or more and no order is missed. | takings.stet, ranks.stet |
+| **A drag** loses no board, and moves none but the one that's held. Only a drag that rolls the log changes its roll. | site/src/grips.stet |
+| **There's one try at each log.** Once it's sawn, no edit or second sawing changes its roll, its plan or whether it had orders, or makes it whole again. Sawing goes ahead just when the log is whole, has boards, and still has the roll and plan that were agreed to. "Pull another log" picks an unsawn one, if any is left. | yard.stet |
+| **The page asks first.** It saws a log only after a yes, and only from "Saw the log". | site/src/app.stet |
+| **Only three things save to the browser:** changing a log's plan or roll, sawing it, and opening a log. | site/src/app.stet |
 
 ### Where the proofs stop
 
-- They're about the log as the rules hold it: 400 slices, each a centimeter thick with 64 sides, and
-  knots that are strings of balls, with points a millimeter apart.
-- They say nothing of a call that panics, or of what's drawn or shown.
-- The last two rest on Stet's model of a page, which is experimental. They don't say that the plan
-  that's sawn is the one that the question described, or that those three functions save the right
-  thing. Both are tested, with two tabs and with a tab that hasn't heard of another's save.
-- They take a log's orders as given. Making them up is only tested, and so are the counts that an
-  unfilled order shows, and keeping the old sawyer's plan out of sight until the log is sawn.
-- They say what a split does to a plan. It's only tested that the page splits the picked board, keeps
-  the roll, saves the split or says why there's none, and that one Undo takes it back.
-- They say what a drag leaves alone, but not what it does. Code that ignored every drag would
-  meet them, and only the tests would catch it.
-- One try is only as good as the browser's storage, and reading that back is only tested. If it's
+- **Joining the rules to the page is only tested.** That means handing them the right log, roll, boards
+  and orders, and then drawing, showing and saving their answers. So it isn't proved that Split acts
+  on the picked board and keeps the roll, that one Undo takes it back, or that the plan that's sawn is
+  the one that the question described.
+- **The log is a close model.** It has 400 slices, each a centimeter thick with 64 sides, and its knots
+  are strings of balls. The proofs look at points a millimeter apart.
+- **Finding room for a board is only tested,** whether it's dragged, added, copied, turned or resized.
+  The proofs keep it clear of the others, but would still hold if it never moved at all.
+- **Making up the orders is only tested.** So are the counts that an unfilled order shows, and hiding
+  the old sawyer's plan until the log is sawn.
+- **One try is only as good as the browser's storage,** and reading that back is only tested. If it's
   cleared or damaged, the log is whole again at the next visit. See Limits too.
+- **The last two rules** rest on Stet's model of a page, which is experimental.
+- **No proof says that the page never panics,** or what happens if it does.
 
 Each time that a saved log is read, its boards are checked for whole sizes and the blade's gap. A log
 that fails is whole again and the others are kept, and the page says so when it opens.
@@ -157,10 +158,11 @@ that fails is whole again and the others are kept, and the page says so when it 
 - **The drawings,** by reading pixels back on a few logs. That covers the laid-out faces and ends,
   both ways up, the knots' arrows, the boards and knots in the glass log, the dashed line, the
   labels' plates, the old sawyer's plan, and the sides and tops of the boards that leave the saw.
-- Where a dragged board comes to rest, and the ranks below Master sawyer.
+- The ranks below Master sawyer.
 - The rest of the page: gestures, drags that are cut short, keys, undo, saving, damaged saves, two
-  tabs, a phone's first screen, where notices go, and the figures and words that it shows. After every
-  step of those tests, a `tested claim` checks that a sawn log is shown as it was saved.
+  tabs (even one that hasn't heard of the other's save), a phone's first screen, where notices go, and
+  the figures and words that it shows. After every step of those tests, a `tested claim` checks that
+  a sawn log is shown as it was saved.
 
 ## Other things that a player would notice
 
