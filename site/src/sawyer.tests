@@ -54,6 +54,67 @@ pub fn drag_on_end(tab: BrowserTab, from: (F64, F64), to: (F64, F64)) {
   tab.pointer_up()
 }
 
+// A hand stays where it's put, whatever the page does under it. So its places are the window's
+// pixels, and not an element's.
+pub type Hand = finger | mouse
+
+fn on_page(tab: BrowserTab, spot: (F64, F64)) -> (F64, F64) {
+  page = tab.bounding_box(css("html"))
+  (spot.0 - page.x, spot.1 - page.y)
+}
+
+pub fn Hand.press(self, tab: BrowserTab, spot: (F64, F64)) {
+  (x, y) = on_page(tab, spot)
+  match self {
+    :finger => tab.finger_down(css("html"), x, y)
+    :mouse => {
+      tab.point_at(css("html"), x, y)
+      tab.pointer_down()
+    }
+  }
+}
+
+pub fn Hand.move_to(self, tab: BrowserTab, spot: (F64, F64)) {
+  (x, y) = on_page(tab, spot)
+  match self {
+    :finger => tab.finger_move(css("html"), x, y)
+    :mouse => tab.point_at(css("html"), x, y)
+  }
+}
+
+pub fn Hand.lift(self, tab: BrowserTab) {
+  match self {
+    :finger => tab.finger_up()
+    :mouse => tab.pointer_up()
+  }
+}
+
+// It lasts a tenth of a second, and slips a pixel sideways.
+pub fn Hand.tap(self, tab: BrowserTab, spot: (F64, F64)) {
+  @press(tab, spot)
+  wait(100ms)
+  @move_to(tab, (spot.0 + 1.0, spot.1))
+  @lift(tab)
+}
+
+pub fn Hand.drag(self, tab: BrowserTab, from: (F64, F64), to: (F64, F64)) {
+  @press(tab, from)
+  wait(400ms)
+  @move_to(tab, to)
+  @lift(tab)
+}
+
+// Where in the window this place on the log is now.
+pub fn spot_on_end(tab: BrowserTab, x: F64, y: F64) -> (F64, F64) {
+  end = tab.bounding_box(css("#end"))
+  (end.x + (x + 50.0) * end.width / 100.0, end.y + (y + 50.0) * end.width / 100.0)
+}
+
+pub fn scroll_to_foot(tab: BrowserTab) {
+  tab.scroll_by(css("html"), 0.0, 5000.0)
+  wait(1s)
+}
+
 pub fn saved_job(tab: BrowserTab, number: Int = 1) -> Job {
   text = tab.stored(:local, "yard") else return Job {}
   (json.try_decode<Yard>(text) else panic("the page saves a Yard")).job(number)
