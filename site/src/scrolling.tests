@@ -1,7 +1,10 @@
 // Presses on a page that's been scrolled.
-import test_tabs { BrowserTab, css }
+import test_tabs { BrowserTab, css, wait }
+import ./grips { Grip }
+import ./wood/point { Point }
 import ./sawyer {
-  Hand, open_with, plan_to_order, roll_to_order, saved_boards, scroll_to_foot, spot_on_end,
+  Hand, open_with, plan_to_order, roll_to_order, saved_boards, saved_setup, scroll_to_foot,
+  spot_on_end,
 }
 
 with test_tabs
@@ -39,4 +42,67 @@ test "on a tablet that's scrolled to its foot, a drag of 10 cm moves a board by 
   tab = open_at_foot_of_tablet()
   Hand.finger.drag(tab, spot_on_end(tab, 12.0, -2.0), spot_on_end(tab, 12.0, 8.0))
   expect saved_boards(tab)[3] == (3, 2, 19, 12) and tab.texts(css("#total")) == ["$197"]
+}
+
+// Places on the plan that fills the orders, and what a press there takes hold of.
+table Place | x: F64 | y: F64 | grip: Grip {
+  board_1   | 24.5   | -2.0   | :moving(0)
+  board_2   | 0.5    | -2.0   | :moving(1)
+  board_4   | 12.0   | -2.0   | :moving(3)
+  bare_wood | 10.0   | 14.0   | :drawing
+  dial      | 0.0    | 48.0   | :rolling
+}
+
+table Device    | width: Int | height: Int {
+  phone         | 390        | 800
+  tablet        | 820        | 1180
+  narrow_window | 940        | 1000
+}
+
+fn open_at_foot(device: Device, picked: Int) -> BrowserTab {
+  tab = open_with(plan_to_order, roll: roll_to_order, is_phone: device != :narrow_window)
+  tab.resize(device.width, device.height)
+  for _ in 0..picked { tab.press("n") }
+  scroll_to_foot(tab)
+  tab
+}
+
+type BoardNumber = Int where 0 <= it <= 4
+type Centimeters = Int where -8 <= it <= 8
+
+test "however the page is scrolled, even meanwhile, a press goes just as far as the hand does" (
+  device: Device,
+  hand: Hand,
+  picked: BoardNumber,
+  place: Place,
+  across: Centimeters,
+  down: Centimeters,
+  is_tap: Bool,
+  scrolls_meanwhile: Bool,
+) {
+  set_time_limit(120s)
+  tab = open_at_foot(device, picked)
+  before = saved_setup(tab)
+  from = Point { x: place.x, y: place.y }
+  to = from + Point { x: F64(across), y: F64(down) }
+  (start, end) = (spot_on_end(tab, from.x, from.y), spot_on_end(tab, to.x, to.y))
+  hand.press(tab, start)
+  if scrolls_meanwhile { tab.press("pageup") }
+  wait(400ms)
+  hand.move_to(tab, if is_tap { (start.0 + 1.0, start.1) } else { end })
+  hand.lift(tab)
+  expect saved_setup(tab) == if is_tap { before } else { place.grip.dragged(before, from, to) }
+}
+
+// A tap's click goes to whatever is under the finger when it's lifted, which could be the Roll
+// slider or the rack. And the next tap is aimed at where things were.
+test "however much there is to say of the board that's picked, the page holds still" {
+  set_time_limit(120s)
+  (device, picked) = (each(Device.all), each(1, 2))
+  tab = open_at_foot(device, picked)
+  end = tab.bounding_box(css("#end"))
+  for place in Place.all {
+    Hand.finger.tap(tab, spot_on_end(tab, place.x, place.y))
+    expect tab.bounding_box(css("#end")) == end
+  }
 }
