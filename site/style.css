@@ -348,7 +348,7 @@ canvas { display: block; width: 100%; }
   .side-panel { container-type: normal; display: contents; }
   .side-panel > * { order: 2; background: var(--panel); }
   .side-panel > .inspector { order: 1; align-content: start; }
-  .tally { flex: none; width: 100%; margin-inline: 0; padding-inline: 0; }
+  .tally { flex: 1 0 auto; width: 100%; margin-inline: 0; padding-inline: 0; }
   .till { position: sticky; bottom: 0; z-index: 3; gap: 0.75rem; }
 
   /* Notices go over the title, or just above the till once the tools have been scrolled up.

@@ -1,3 +1,4 @@
+import browser
 import icons { Icon }
 import notices
 import widgets/dialog
@@ -15,6 +16,7 @@ import ./order_list { OrderList }
 import ./outfeed { Outfeed }
 import ./rack { Rack }
 import ./rules/yard { Yard }
+import ./screen
 import ./tally { Tally }
 import ./till { Till }
 
@@ -67,7 +69,23 @@ view PlanButtons() {
 }
 
 view Bench() {
-  <main class="bench">
+  var least_height = 0.0
+
+  // A page that got shorter while it was scrolled to its foot would jump under the pointer. So the
+  // bench keeps as much of its height as is in sight, or above that.
+  task hold_still {
+    restart on mill.number, screen.size
+
+    @least_height = 0.0
+    await next_draw()
+    loop {
+      box = document.element("main.bench").get_bounding_client_rect()
+      @least_height = min(box.height, F64(Window.size().1) - box.top)
+      await Window.wait_for(["scroll"])
+    }
+  }
+
+  <main class="bench" style.min-height="{@least_height}px">
     <div class="supplies"><OrderList/><Rack/></div>
     <EndView/>
     <div class="side-panel">

@@ -55,12 +55,25 @@ pub fn paint_end(
   chalk.paint_outlines(pen, pieces, selected)
 }
 
-// Where the pointer is on the end of the log, whichever element heard the event.
-pub fn point_on_end(event: PointerEvent) -> Point {
+// Where the end of the log is in the window, in pixels.
+data Frame { middle: Point, pixels_per_cm: F64 }
+
+fn frame_now() -> Frame {
   box = document.element("canvas#end").get_bounding_client_rect()
-  share = Point { x: event.client_x - box.left, y: event.client_y - box.top } / box.width
-  (share - Point { x: 0.5, y: 0.5 }) * log_end.end_span
+  middle = Point { x: box.left + box.width / 2.0, y: box.top + box.width / 2.0 }
+  Frame { middle, pixels_per_cm: box.width / log_end.end_span }
 }
+
+fn Frame.point_under(self, event: PointerEvent) -> Point {
+  (Point { x: event.client_x, y: event.client_y } - @middle) / @pixels_per_cm
+}
+
+// Where the pointer is on the end of the log, whichever element heard the event.
+pub fn point_on_end(event: PointerEvent) -> Point { frame_now().point_under(event) }
+
+// A drag is measured against where the end was at the press. So it goes as far as the pointer does,
+// even if the page scrolls meanwhile.
+data Press { frame: Frame, time_stamp: F64 }
 
 fn grip_under(event: PointerEvent) -> Grip {
   wood = outline(mill.trunk.bark, mill.depth)
@@ -83,7 +96,7 @@ fn cursor_for(grip: Grip) -> Literal {
 
 pub view EndView() {
   var hovered = Grip.drawing
-  var pressed_at = 0.0
+  var pressed: Press? = none
 
   task repaint {
     restart on mill.setup, mill.selected, @slice_image, screen.size
@@ -95,21 +108,27 @@ pub view EndView() {
 
   fn press(event: PointerEvent) {
     if event.button != 0 { return }
-    @pressed_at = event.time_stamp
     enter_typed_size()
     mill.begin_drag(grip_under(event), event.id, point_on_end(event))
+    if mill.drag?.pointer == event.id {
+      @pressed = Press { frame: frame_now(), time_stamp: event.time_stamp }
+    }
   }
 
   fn follow(event: PointerEvent) {
     if mill.drag is none { @hovered = grip_under(event) }
-    may_be_tap = event.touch and event.time_stamp - @pressed_at < tap_milliseconds
-    slip = if may_be_tap { tap_pixels / event.width * log_end.end_span } else { 0.0 }
-    mill.drag_to(event.id, point_on_end(event), slip)
+    Press { frame, time_stamp } = @pressed else return
+    may_be_tap = event.touch and event.time_stamp - time_stamp < tap_milliseconds
+    slip = if may_be_tap { tap_pixels / frame.pixels_per_cm } else { 0.0 }
+    mill.drag_to(event.id, frame.point_under(event), slip)
 
     // A board that's being drawn is picked as soon as it exists.
     is_drawing_in_vain = mill.drag?.grip == :drawing and mill.selected is none
     if is_drawing_in_vain and mill.setup.plan.is_full() { edits.complain_of_full_saw() }
   }
+
+  // A tap's click goes to whatever is under the finger as it's lifted, which may now be the rack.
+  fn has_page_moved() -> Bool { @pressed?.frame != frame_now() }
 
   <section class="end-view" aria-label="The end of the log">
     <canvas
@@ -123,6 +142,7 @@ pub view EndView() {
       on.pointerdown={press(event)}
       on.pointermove={follow(event)}
       on.pointerup={mill.end_drag(event.id)}
+      on.touchend={if has_page_moved() { event.prevent_default() }}
       on.pointercancel={mill.cancel_drag()}
       on.lostpointercapture={mill.lose_pointer(event.id)}
     ></canvas>
