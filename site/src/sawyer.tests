@@ -13,12 +13,21 @@ pub fn open_with(
   is_phone: Bool = false,
   browser: Str = "tab",
 ) -> BrowserTab {
-  var plan = Plan(), yard = Yard()
+  var yard = Yard()
+  yard.set_up(number, setup_of(boards, roll))
+  open_yard(yard, number: number, is_phone: is_phone, browser: browser)
+}
+
+pub fn setup_of(boards: [(Int, Int, Int, Int)], roll: Degrees) -> Setup {
+  var plan = Plan()
   for (left, top, width, height) in boards {
     if not plan.add(Board { left, top, width, height }) { panic("the test's boards are apart") }
   }
 
-  yard.set_up(number, Setup { roll, plan })
+  Setup { roll, plan }
+}
+
+pub fn open_yard(yard: Yard, number: LogNumber = 1, is_phone: Bool = false, browser: Str = "tab") -> BrowserTab {
   tab = open_blank_tab(browser: browser)
   if is_phone {
     tab.add_touch_screen()
@@ -108,6 +117,11 @@ pub fn Hand.drag(self, tab: BrowserTab, from: (F64, F64), to: (F64, F64)) {
 pub fn spot_on_end(tab: BrowserTab, x: F64, y: F64) -> (F64, F64) {
   end = tab.bounding_box(css("#end"))
   (end.x + (x + 50.0) * end.width / 100.0, end.y + (y + 50.0) * end.width / 100.0)
+}
+
+pub fn middle_of(tab: BrowserTab, target: Str) -> (F64, F64) {
+  box = tab.bounding_box(target)
+  (box.x + box.width / 2.0, box.y + box.height / 2.0)
 }
 
 pub fn scroll_to_foot(tab: BrowserTab) {
