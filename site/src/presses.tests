@@ -1,7 +1,8 @@
 import test_tabs { BrowserTab, css, wait }
 import ./rules/yard { Job, Yard }
 import ./sawyer {
-  Hand, middle_of, open_yard, plan_to_order, roll_to_order, saved_job, setup_of, spot_on_end,
+  Hand, middle_of, open_yard, plan_to_order, roll_to_order, saved_boards, saved_job, setup_of,
+  spot_on_end,
 }
 
 with test_tabs
@@ -51,4 +52,78 @@ test "if what's typed is no log's number, Saw the log says so, and asks about th
   tab.click("Saw the log")
   expect tab.is_visible("Logs are numbered from 1 to 9999.") and tab.value("Log number") == "1"
   expect tab.is_visible("Saw log 1?") and tab.has_text(css("dialog"), "4 boards, worth $234")
+}
+
+fn call_for(tab: BrowserTab, number: Int) {
+  tab.type("Log number", "{number}")
+  tab.press("enter")
+}
+
+// Goes back to log 1, and picks a board so that its tools show.
+fn back_to_first_log(tab: BrowserTab) {
+  call_for(tab, 1)
+  tab.press_in(css("#end"), "n")
+}
+
+// The middle of everything in sight that could be pressed, and of the title.
+fn spots_to_press(tab: BrowserTab) -> List<(F64, F64)> {
+  till = tab.bounding_box(css(".till"))
+  boxes = tab.bounding_boxes(css("h1, canvas, button, main input")).filter(box => box.y < till.y)
+  boxes.map(box => (box.x + box.width / 2.0, box.y + box.height / 2.0))
+    + [middle_of(tab, "Saw the log")]
+}
+
+test "once another log's number is typed, a press anywhere else does just what Enter does" {
+  set_time_limit(240s)
+  (hand, is_drag) = (each(Hand.all), each(false, true))
+  tab = open_two_logs(hand)
+  before = both_jobs(tab)
+  call_for(tab, 2)
+  after_enter = tab.screen()
+  back_to_first_log(tab)
+  spots = spots_to_press(tab)
+  expect spots.size > 25
+  for spot in spots {
+    tab.type("Log number", "2")
+    if is_drag { hand.drag(tab, spot, (spot.0 + 15.0, spot.1)) } else { hand.tap(tab, spot) }
+    expect both_jobs(tab) == before and tab.screen() == after_enter
+    back_to_first_log(tab)
+  }
+}
+
+test "a press that began on one log does nothing to another that's opened before it ends" {
+  set_time_limit(120s)
+  (hand, other) = each((Hand.finger, Hand.mouse), (:mouse, :finger))
+  (target, slide) = each(
+    ("Wipe off", 0.0),
+    ("Saw the log", 0.0),
+    ("Add Beam 18 × 14", 0.0),
+    ("Roll", 60.0),
+    (css("#end"), 60.0),
+  )
+
+  tab = open_two_logs(hand)
+  spot = middle_of(tab, target)
+  hand.press(tab, spot)
+  other.tap(tab, middle_of(tab, "Next log"))
+  (second, shown) = (saved_job(tab, number: 2), tab.screen())
+  hand.move_to(tab, (spot.0 + slide, spot.1))
+  hand.lift(tab)
+  expect tab.texts(css("#total")) == ["$22"]
+  expect saved_job(tab, number: 2) == second and tab.screen() == shown
+}
+
+test "text that names no other log is put right by any press, which then does its usual work" {
+  set_time_limit(120s)
+  hand = each(Hand.all)
+  (typed, complaints) = each(("0", 1), ("oak", 1), ("", 1), (" 01", 0))
+  tab = open_two_logs(hand)
+  tab.press("n")
+  tab.type("Log number", typed)
+  hand.tap(tab, middle_of(tab, "Remove"))
+  expect tab.value("Log number") == "1" and saved_boards(tab) == plan_to_order[1..]
+  expect tab.count(css(".toast")) == complaints
+  tab.type("Log number", typed)
+  hand.drag(tab, spot_on_end(tab, 12.0, -2.0), spot_on_end(tab, 12.0, 8.0))
+  expect tab.value("Log number") == "1" and saved_boards(tab)[2] == (3, 2, 19, 12)
 }
