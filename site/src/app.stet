@@ -14,6 +14,7 @@ import ./long_view { LongView }
 import ./mill
 import ./order_list { OrderList }
 import ./outfeed { Outfeed }
+import ./presses
 import ./rack { Rack }
 import ./rules/yard { Yard }
 import ./screen
@@ -36,6 +37,7 @@ view Page() {
     class="mill dark"
     class.tools-high={inspector.is_high and not mill.is_sawn}
     class.has-notice={not notices.all.is_empty()}
+    on.mount={presses.watch()}
     on.keydown={keys.press(event)}
   >
     <header id="top">

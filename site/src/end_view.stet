@@ -148,7 +148,9 @@ pub view EndView() {
     ></canvas>
     <div class="slider" on.keydown={keys.keep_arrows(event)}>
       <label for="roll">"Roll"</label>
+      // The key ends a drag that began on another log.
       <input
+        key={mill.number}
         id="roll"
         type="range"
         min="0"

@@ -1,4 +1,5 @@
 // Which log is on the carriage. A number means the same log to everyone, so friends can compare.
+import browser
 import icons { Icon }
 import ./edits
 import ./mill
@@ -6,10 +7,19 @@ import ./rules/yard { LogNumber, last_number }
 
 fn open(number: Int?) {
   if number is some(whole) and LogNumber.of(whole) is some(log) {
-    mill.open(log)
+    if log != mill.number { mill.open(log) }
   } else {
     edits.complain("Logs are numbered from 1 to {last_number}.")
   }
+}
+
+// A field reports a change only once it loses the focus. That's too late for the press that takes
+// it, and a finger's drag never does.
+pub fn enter_typed_number() {
+  field = document.query_selector("input#log-number:focus") else return
+  if field.value == "{mill.number}" { return }
+  open(field.value.trim().to_int())
+  field.blur()
 }
 
 pub view LogPicker() {
@@ -24,6 +34,7 @@ pub view LogPicker() {
     </button>
     <span id="species">"{mill.species.label}, no."</span>
     <input
+      id="log-number"
       aria-label="Log number"
       inputmode="numeric"
       value="{mill.number}"

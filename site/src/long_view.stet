@@ -63,6 +63,7 @@ pub view LongView() {
     <div class="slider" on.keydown={keys.keep_arrows(event)}>
       <label for="depth">"Look inside"</label>
       <input
+        key={mill.number}
         id="depth"
         type="range"
         min="0"

@@ -27,7 +27,12 @@ pub fn setup_of(boards: [(Int, Int, Int, Int)], roll: Degrees) -> Setup {
   Setup { roll, plan }
 }
 
-pub fn open_yard(yard: Yard, number: LogNumber = 1, is_phone: Bool = false, browser: Str = "tab") -> BrowserTab {
+pub fn open_yard(
+  yard: Yard,
+  number: LogNumber = 1,
+  is_phone: Bool = false,
+  browser: Str = "tab",
+) -> BrowserTab {
   tab = open_blank_tab(browser: browser)
   if is_phone {
     tab.add_touch_screen()

@@ -25,7 +25,7 @@ fn saw() {
   detail =
     "You get one try. It will be cut into {boards}, worth {money(mill.dollars)}{with_bonuses}."
   is_agreed =
-    await dialog.confirm("Saw the log?", detail: detail, accept: "Saw it", decline: "Not yet")
+    await dialog.confirm("Saw log {log}?", detail: detail, accept: "Saw it", decline: "Not yet")
   if not is_agreed { return }
   if mill.saw(log, shown) {
     sawing.start()
