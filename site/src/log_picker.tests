@@ -1,5 +1,6 @@
-import test_tabs { css, open_tab }
-import ./sawyer { saved_setup }
+import test_tabs { css, open_tab, wait }
+import ./rules/yard { Yard }
+import ./sawyer { Hand, middle_of, open_yard, plan_to_order, roll_to_order, saved_setup, setup_of }
 
 with test_tabs
 
@@ -24,4 +25,24 @@ test "a log can be called for by its number, if there's such a log" {
   }
 
   expect tab.is_visible("Logs are numbered from 1 to 9999.")
+}
+
+test "two taps on one spot of Next log step on from a sawn log, and two on Previous log come back" {
+  set_time_limit(120s)
+  (width, height) = each((768, 1024), (600, 900), (960, 900), (844, 390), (390, 800), (1280, 800))
+  var yard = Yard()
+  setup = setup_of(plan_to_order, roll_to_order)
+  for number in [1, 2] { yard.set_up(number, setup) }
+  yard.saw(1, setup)
+  tab = open_yard(yard, is_phone: true)
+  tab.resize(width, height)
+  for (button, reached) in [("Next log", "3"), ("Previous log", "1")] {
+    spot = middle_of(tab, button)
+    for _ in 0..2 {
+      Hand.finger.tap(tab, spot)
+      wait(500ms)
+    }
+
+    expect saved_setup(tab, number: 2) == setup and tab.value("Log number") == reached
+  }
 }
