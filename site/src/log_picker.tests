@@ -46,3 +46,31 @@ test "two taps on one spot of Next log step on from a sawn log, and two on Previ
     expect saved_setup(tab, number: 2) == setup and tab.value("Log number") == reached
   }
 }
+
+// Logs 1 to 5 are one of each species, and the steps go between sawn and whole ones in every way.
+test "in any window, the log's buttons hold still and keep the focus, whatever log is open" {
+  set_time_limit(240s)
+  (height, has_touch_screen) = each((390, true), (900, false))
+  var yard = Yard()
+  setup = setup_of(plan_to_order, roll_to_order)
+  for number in 1..=5 { yard.set_up(number, setup) }
+  for number in [1, 3, 4] { yard.saw(number, setup) }
+  tab = open_yard(yard, is_phone: has_touch_screen)
+  saved = tab.stored(:local, "yard")
+  for width in [320, 360, 430, 544, 545, 600, 768, 960, 961, 1000, 1280, 1920] {
+    tab.resize(width, height)
+    boxes = tab.bounding_boxes(css(".log-picker button"))
+    button = if tab.value("Log number") == "1" { "Next log" } else { "Previous log" }
+    spot = middle_of(tab, button)
+    for step in 1..=4 {
+      (if has_touch_screen { Hand.finger } else { Hand.mouse }).tap(tab, spot)
+      wait(500ms)
+      number = if button == "Next log" { 1 + step } else { 5 - step }
+      expect tab.value("Log number") == "{number}"
+      expect tab.bounding_boxes(css(".log-picker button")) == boxes
+      expect number == 1 or tab.is_focused(button)
+    }
+  }
+
+  expect tab.stored(:local, "yard") == saved
+}
