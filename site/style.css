@@ -10,6 +10,9 @@
   --amber: #f0a94b;
   --filled: #6fdc9a;
   background: var(--floor);
+
+  /* Only some logs need a scroll bar, which would otherwise shift the log picker. */
+  scrollbar-gutter: stable;
 }
 
 .mill {
@@ -35,7 +38,8 @@ hgroup { margin: 0 auto 0 0; }
 hgroup h1 { margin: 0; font-size: 1.4rem; line-height: 1.1; color: #f6e3c3; }
 hgroup p { margin: 0; font-size: 0.8rem; line-height: 1.2; color: var(--muted-foreground); }
 .plan-buttons, .log-picker { display: flex; gap: 0.25rem; align-items: center; }
-#species { min-width: 4.9rem; text-align: end; }
+.plan-buttons.unseen { visibility: hidden; }
+#species { width: 5.2rem; text-align: end; white-space: nowrap; }
 .log-picker input { width: 3.6rem; text-align: center; }
 canvas { display: block; width: 100%; }
 

@@ -45,7 +45,7 @@ view Page() {
         <h1>"Boards from a Crooked Log"</h1>
         <p>"One fine trunk from the logjam, and one try at it."</p>
       </hgroup>
-      if not mill.is_sawn { <PlanButtons/> }
+      <PlanButtons/>
       <LogPicker/>
       <HelpButton/>
     </header>
@@ -56,8 +56,9 @@ view Page() {
   </div>
 }
 
+// On a sawn log these are hidden but keep their room, so that the log picker holds still.
 view PlanButtons() {
-  <div class="plan-buttons">
+  <div class="plan-buttons" class.unseen={mill.is_sawn}>
     <button class="ghost" disabled={not mill.can_undo} on.click={mill.go_back()}>
       <Icon name={icons.undo_2}/><span>"Undo"</span>
     </button>

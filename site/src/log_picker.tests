@@ -1,6 +1,9 @@
 import test_tabs { css, open_tab, wait }
 import ./rules/yard { Yard }
-import ./sawyer { Hand, middle_of, open_yard, plan_to_order, roll_to_order, saved_setup, setup_of }
+import ./sawyer {
+  Hand, middle_of, open_with, open_yard, plan_to_order, roll_to_order, saved_setup, saw_it,
+  setup_of,
+}
 
 with test_tabs
 
@@ -47,17 +50,29 @@ test "two taps on one spot of Next log step on from a sawn log, and two on Previ
   }
 }
 
+test "the receipt takes the focus when its log has just been sawn, and not when it's opened again" {
+  set_time_limit(120s)
+  tab = open_with([(-10, 0, 20, 4)])
+  saw_it(tab)
+  expect tab.is_focused(css(".receipt h2")) and not tab.is_visible("Wipe off")
+  tab.click("Next log")
+  expect tab.is_visible("Wipe off")
+  tab.click("Previous log")
+  expect not tab.is_focused(css(".receipt h2"))
+}
+
 // Logs 1 to 5 are one of each species, and the steps go between sawn and whole ones in every way.
 test "in any window, the log's buttons hold still and keep the focus, whatever log is open" {
   set_time_limit(240s)
   (height, has_touch_screen) = each((390, true), (900, false))
+  widths = each([320, 360, 430, 544], [545, 600, 768, 960], [961, 1000, 1280, 1920])
   var yard = Yard()
   setup = setup_of(plan_to_order, roll_to_order)
   for number in 1..=5 { yard.set_up(number, setup) }
   for number in [1, 3, 4] { yard.saw(number, setup) }
   tab = open_yard(yard, is_phone: has_touch_screen)
   saved = tab.stored(:local, "yard")
-  for width in [320, 360, 430, 544, 545, 600, 768, 960, 961, 1000, 1280, 1920] {
+  for width in widths {
     tab.resize(width, height)
     boxes = tab.bounding_boxes(css(".log-picker button"))
     button = if tab.value("Log number") == "1" { "Next log" } else { "Previous log" }

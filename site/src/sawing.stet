@@ -26,7 +26,11 @@ var seconds = done_at
 
 pub live is_running = @seconds < done_at
 
+// Whether this tab has sawn the log since it last opened it.
+pub var is_fresh = false
+
 pub fn start() {
+  @is_fresh = true
   if not Window.matches_media("(prefers-reduced-motion: reduce)") { @seconds = 0.0 }
 }
 
@@ -35,6 +39,7 @@ pub fn skip() { @seconds = done_at }
 task leave_with_the_log {
   restart on mill.number
 
+  @is_fresh = false
   skip()
 }
 
