@@ -1,6 +1,6 @@
-import test_tabs { css, open_tab, wait }
+import test_tabs { BrowserTab, css, open_tab, wait }
 import ./sawyer {
-  chalk_four_boards, drag_on_end, open_with, plan_to_order, plan_to_split, roll_to_order,
+  Hand, chalk_four_boards, drag_on_end, open_with, plan_to_order, plan_to_split, roll_to_order,
   saved_boards,
 }
 
@@ -138,4 +138,30 @@ test "a board names no order if it suits none, or if the one that it suits isn't
   for key in ["n", "delete", "n"] { tab.press(key) }
   expect tab.texts(css(".tools h2")) == ["Board 1"] and tab.is_visible("1 board suits it")
   expect tab.count(css(".destination")) == 0
+}
+
+// Clicks a tool this many pixels below its top edge.
+fn click_top_of(tab: BrowserTab, tool: Str, pixels: F64) {
+  box = tab.bounding_box(tool)
+  Hand.mouse.tap(tab, (box.x + box.width / 2.0, box.y + pixels))
+}
+
+test "a click near the top of Split enters the width that's been typed, and splits the board" {
+  set_time_limit(120s)
+  tab = open_with([(9, -16, 3, 25)])
+  tab.press("n")
+  tab.type("Width", "9")
+  click_top_of(tab, "Split", 8.0)
+  expect saved_boards(tab) == [(9, -16, 4, 25), (14, -16, 4, 25)]
+  expect tab.texts(css("#total")) == ["$136"]
+}
+
+test "a click near the top of Remove takes the board away, even just after its width is typed" {
+  set_time_limit(120s)
+  others = [(23, -16, 3, 28), (3, -8, 19, 12), (-1, -9, 3, 15)]
+  tab = open_with([(-5, -9, 3, 15)] + others, roll: roll_to_order)
+  tab.press("n")
+  tab.type("Width", "7")
+  click_top_of(tab, "Remove", 4.0)
+  expect saved_boards(tab) == others and tab.texts(css("#total")) == ["$170"]
 }
