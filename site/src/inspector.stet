@@ -92,10 +92,14 @@ fn enter(dimension: Dimension, text: Str) {
   }
 }
 
+fn focused_field() -> HTMLInputElement? { document.query_selector(".inspector input:focus") }
+
+pub fn is_typing() -> Bool { focused_field() is not none }
+
 // A press that puts the board down removes its fields before they can report a change. So whatever
 // begins a drag calls this first.
 pub fn enter_typed_size() {
   if mill.is_dragging { return }
-  field = document.query_selector(".inspector input:focus") else return
+  field = focused_field() else return
   if Dimension.from_name(field.name) is some(dimension) { enter(dimension, field.value) }
 }

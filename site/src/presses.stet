@@ -1,6 +1,7 @@
 // What's done with a press before any control hears of it. A press is several events, and the page
 // can change between them.
 import browser
+import ./inspector
 import ./log_picker
 import ./mill
 import ./rules/yard { LogNumber }
@@ -29,7 +30,7 @@ pub fn watch() {
     capture: true,
   )
   window.on_pointercancel(event => _ = @logs_pressed.swap_remove(event.pointer_id), capture: true)
-  window.on_mousedown(event => keep_to_its_log(event), capture: true)
+  window.on_mousedown(event => take_focus(event), capture: true)
   window.on_click(event => end(event), capture: true)
 }
 
@@ -42,10 +43,19 @@ fn begin(event: browser.PointerEvent) {
   keep_to_its_log(event)
 }
 
+// A typed size is entered when its field loses the focus, which can move a button out from under
+// the press. So a button waits for its click to take the focus.
+fn take_focus(mousedown: Event) {
+  keep_to_its_log(mousedown)
+  if is_on(mousedown, "button") and inspector.is_typing() { mousedown.prevent_default() }
+}
+
 fn end(click: browser.PointerEvent) {
   // A key's click has a count of 0, and is no part of a press.
   if click.detail > 0 { keep_to_its_log(click) }
   @log_pressed = none
+  button = click.target_element?.closest("button") else return
+  if inspector.is_typing() { button.focus(focus_visible: false, prevent_scroll: true) }
 }
 
 fn is_on(event: Event, selector: Str) -> Bool {

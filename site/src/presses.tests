@@ -137,7 +137,7 @@ test "a press at a button's edge, just after a size is typed, does what it does 
   for button in ["Turn", "Split", "Copy", "Remove", "Board 2, Plank 3 × 15"] {
     type_third_width(tab, width)
     tab.press("enter")
-    tab.click(button)
+    tab.press_in(button, "enter")
     after_enter = take_outcome(tab)
     for share_down in [0.05, 0.95] {
       type_third_width(tab, width)
@@ -149,7 +149,7 @@ test "a press at a button's edge, just after a size is typed, does what it does 
 }
 
 fn type_third_width(tab: BrowserTab, width: Str) {
-  for key in ["escape", "n", "n", "n"] { tab.press(key) }
+  tab.press_in("Board 3, Plank 3 × 15", "enter")
   tab.type("Width", width)
   scroll_to_foot(tab)
 }
@@ -158,6 +158,9 @@ fn type_third_width(tab: BrowserTab, width: Str) {
 fn take_outcome(tab: BrowserTab) -> (Setup, List<Text>) {
   outcome = (saved_setup(tab), tab.texts(css(".inspector, .toast")))
   while tab.is_enabled("Undo") { tab.press("control+z") }
+
+  // A notice stays for as long as the mouse is over it.
+  tab.hover(css("#total"))
   expect becomes_true(10s, () => tab.count(css(".toast")) == 0)
   outcome
 }
