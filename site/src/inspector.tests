@@ -1,7 +1,7 @@
 import test_tabs { BrowserTab, css, open_tab, wait }
 import ./sawyer {
-  Hand, chalk_four_boards, drag_on_end, open_with, plan_to_order, plan_to_split, roll_to_order,
-  saved_boards,
+  Hand, chalk_four_boards, drag_on_end, middle_of, open_with, plan_to_order, plan_to_split,
+  roll_to_order, saved_boards,
 }
 
 with test_tabs
@@ -164,4 +164,33 @@ test "a click near the top of Remove takes the board away, even just after its w
   tab.type("Width", "7")
   click_top_of(tab, "Remove", 4.0)
   expect saved_boards(tab) == others and tab.texts(css("#total")) == ["$170"]
+}
+
+fn pick_lone_rail(is_phone: Bool) -> BrowserTab {
+  tab = open_with([(-5, -9, 3, 15)], roll: roll_to_order, is_phone: is_phone)
+  tab.press("n")
+  tab
+}
+
+test "three quick taps on Copy give three copies" {
+  set_time_limit(120s)
+  pause = each(300ms, 50ms)
+  tab = pick_lone_rail(true)
+  spot = middle_of(tab, "Copy")
+  for _ in 0..3 {
+    Hand.finger.tap(tab, spot)
+    wait(pause)
+  }
+
+  expect saved_boards(tab) == [(-5, -9, 3, 15), (-9, -9, 3, 15), (-13, -9, 3, 15), (-17, -9, 3, 15)]
+  expect tab.texts(css("#total")) == ["$91"]
+}
+
+test "a double click on Copy adds two boards, and one on Remove takes away just one" {
+  set_time_limit(120s)
+  tab = pick_lone_rail(false)
+  tab.double_click("Copy")
+  expect saved_boards(tab).size == 3
+  tab.double_click("Remove")
+  expect saved_boards(tab) == [(-5, -9, 3, 15), (-9, -9, 3, 15)]
 }
