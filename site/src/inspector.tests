@@ -194,3 +194,36 @@ test "a double click on Copy adds two boards, and one on Remove takes away just 
   tab.double_click("Remove")
   expect saved_boards(tab) == [(-5, -9, 3, 15), (-9, -9, 3, 15)]
 }
+
+// How far below the window's top the tools are scrolled to, as far as the page allows.
+table Seat           | hand: Hand | width: Int | height: Int | tools_at: F64 {
+  desktop            | :mouse     | 1280       | 800         | 800.0
+  phone              | :finger    | 390        | 800         | 800.0
+  phone_past_the_end | :finger    | 390        | 500         | 10.0
+  tablet_at_its_foot | :finger    | 820        | 1180        | 0.0
+}
+
+test "quick presses on one spot of a tool do what as many presses of its key do, wherever it is" {
+  set_time_limit(240s)
+  seat = each(Seat.all)
+  tab = open_with(plan_to_split, roll: roll_to_order, is_phone: seat.hand == :finger)
+  tab.resize(seat.width, seat.height)
+  for (tool, key) in [("Turn", "t"), ("Split", "s"), ("Copy", "c")] {
+    tab.press_in("Board 1, Plank 7 × 15", "enter")
+    for _ in 0..3 { tab.press(key) }
+    by_keys = saved_boards(tab)
+    while tab.is_enabled("Undo") { tab.press("control+z") }
+
+    tab.press_in("Board 1, Plank 7 × 15", "enter")
+    tab.scroll_by(css("html"), 0.0, tab.bounding_box(tool).y - seat.tools_at)
+    wait(3s)
+    (row, spot) = (tab.bounding_box(css(".tools")), middle_of(tab, tool))
+    for _ in 0..3 {
+      seat.hand.tap(tab, spot)
+      expect tab.bounding_box(css(".tools")) == row
+    }
+
+    expect saved_boards(tab) == by_keys
+    while tab.is_enabled("Undo") { tab.press("control+z") }
+  }
+}
