@@ -143,10 +143,11 @@ canvas { display: block; width: 100%; }
 .long-view .slider { padding: 0 1rem 0.5rem; }
 #long { cursor: ew-resize; touch-action: pan-y; }
 
+/* The tools keep to the top, so that they hold still as the words below them change. */
 .inspector {
   display: grid;
   gap: 0.35rem;
-  align-content: center;
+  align-content: start;
   min-height: 6.4rem;
   padding: 0.4rem 1rem;
   border-block: 1px solid var(--line);
@@ -351,7 +352,11 @@ canvas { display: block; width: 100%; }
 
   .side-panel { container-type: normal; display: contents; }
   .side-panel > * { order: 2; background: var(--panel); }
-  .side-panel > .inspector { order: 1; align-content: start; }
+  .side-panel > .inspector { order: 1; }
+
+  /* This is shown below the tools, but the browser would hold it still in their place. */
+  .long-view { overflow-anchor: none; }
+
   .tally { flex: 1 0 auto; width: 100%; margin-inline: 0; padding-inline: 0; }
   .till { position: sticky; bottom: 0; z-index: 3; gap: 0.75rem; }
 

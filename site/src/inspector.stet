@@ -22,7 +22,7 @@ pub view Inspector() {
 
   <section class="inspector" aria-label="The board that's picked" tabindex="-1">
     if mill.selected is some(index) and mill.selected_piece is some(piece) {
-      <Tools key={index} number={index + 1} piece={piece}/>
+      <Tools number={index + 1} piece={piece}/>
       <div role="status">
         if destination(mill.takings.outcomes, index) is some(words) {
           <p class="destination">{words}</p>
@@ -42,14 +42,16 @@ pub view Inspector() {
   </section>
 }
 
+// Only the fields start over for another board. Stet drops a quick press on a button that has just
+// replaced another, so Copy has to stay the same button when it picks the copy.
 view Tools(number: Int, piece: Piece) {
   board = piece.board
 
   <div class="tools">
     <h2>"Board {number}"</h2>
-    <SideField dimension={:width} size={board.width}/>
+    <SideField key={number} dimension={:width} size={board.width}/>
     "×"
-    <SideField dimension={:height} size={board.height}/>
+    <SideField key={number} dimension={:height} size={board.height}/>
     "cm"
     <button class="ghost icon" aria-label="Turn" data-tip="Turn" on.click={edits.turn()}>
       <Icon name={icons.rotate_cw_square}/>

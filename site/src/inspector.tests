@@ -199,7 +199,7 @@ test "a double click on Copy adds two boards, and one on Remove takes away just 
 table Seat           | hand: Hand | width: Int | height: Int | tools_at: F64 {
   desktop            | :mouse     | 1280       | 800         | 800.0
   phone              | :finger    | 390        | 800         | 800.0
-  phone_past_the_end | :finger    | 390        | 500         | 10.0
+  phone_on_its_side  | :finger    | 844        | 390         | 1.0
   tablet_at_its_foot | :finger    | 820        | 1180        | 0.0
 }
 
