@@ -63,26 +63,45 @@ was and stand in its place.
 
 - **A flat board** gives an upper and a lower one. One on edge, or a square one, gives a left and a
   right one.
-- **The blade takes 1 cm,** so a board that's 9 cm thick gives two of 4. Sizes are whole, so one of
-  10 cm also gives two of 4, with 2 cm between them.
+- **The blade takes 1 cm,** so a board that's 9 cm thick gives two of 4.
+- **An even thickness** gives halves that are rounded down, and keep the board's two outer faces. So
+  one of 10 cm also gives two of 4, with 2 cm between them.
 - **The upper or left one** keeps the number and stays picked, and the other is the plan's last board.
   Each has its own length, grade and price. The roll and the other boards stay as they were.
 - **It's saved** like any other change, and is one step of Undo.
 - **It does nothing, and says why,** if the board is under 5 cm thick or there are already 40 boards.
+
+## What a press does
+
+- **A tap or click on the log's end only picks,** and never changes the plan or the roll. A drag there
+  goes as far as the finger or mouse does. Both hold however the page is scrolled, even meanwhile.
+- **A press changes or saws only the log that was on the screen when it began.** The question before
+  sawing names that log by its number.
+- **Once another log's number is typed,** Enter or Tab opens that log. So does the next press anywhere
+  outside the field, which does nothing else, though a swipe still scrolls. If the text is no log's
+  number, the page says so and shows the open log's number again, and the press does its usual work.
+- **"Next log" and "Previous log" stay in one place** at any window size, whether a log is sawn or
+  whole, and change no plan. The receipt takes the focus only when its log has just been sawn.
+- **Every press on one of the picked board's tools does its work once,** however quick, or says why
+  not, unless it opens a typed log. A size that's been typed is entered first. Remove leaves no board
+  picked, so a double click on it takes away just one.
+- **The end and the tools hold still** as boards are picked, changed or removed. At the foot of the
+  page that can leave a gap under the tally, until the page is scrolled up.
+- **Turn takes the nearest free place,** even one outside the bark.
+- **S does nothing while a size field has the focus.**
 
 ## Limits
 
 - **A crash can lose work.** A browser that's killed can lose the last minute's saves, sawing included.
 - **With storage full,** a log is still sawn, with a notice, and it's whole again at the next visit.
 - **Storage has no lock,** so of two tabs that save within a few milliseconds, one may undo the other.
+- **A save that's cut short loses every log.** They're all whole again, and the page warns of it.
 - **"Wipe off" doesn't ask,** and only Undo brings the plan back. Undo forgets its steps at a reload, a
   change of log, or a change to any log in another tab.
+- **On a phone held sideways,** two notices at once can cover part of the tools.
 
 ## Questions that the brief leaves open
 
-- *How does a board of even thickness split, when its halves would end in half a centimeter?* They're
-  rounded down and keep the board's two outer faces, so the spare centimeter goes with the cut.
-  Refusing would have left no size on the rack that could be split.
 - *Is "one try" one log?* Here it's one try at each log. They're numbered from 1 to 9999, and a
   number gives everyone the same log. Plans and sawn logs are kept in the browser, so clearing its
   storage gives fresh tries.
@@ -158,6 +177,10 @@ that fails is whole again and the others are kept, and the page says so when it 
 - **The drawings,** by reading pixels back on a few logs. That covers the laid-out faces and ends,
   both ways up, the knots' arrows, the boards and knots in the glass log, the dashed line, the
   labels' plates, the old sawyer's plan, and the sides and tops of the boards that leave the saw.
+- **What a press does,** in Chromium, with touch that's only emulated. Generated taps and drags on a
+  scrolled page have to go just as far as the hand. A press on any control in sight after a typed
+  number has to do what Enter does, one at a tool's edge after a typed size what it does after Enter,
+  and quick ones what the tool's key does. The log's buttons are measured at twelve widths.
 - The ranks below Master sawyer.
 - The rest of the page: gestures, drags that are cut short, keys, undo, saving, damaged saves, two
   tabs (even one that hasn't heard of the other's save), a phone's first screen, where notices go, and
@@ -171,13 +194,13 @@ that fails is whole again and the others are kept, and the page says so when it 
 - Where there's a choice of boards, each in turn goes to the first of the filled orders that can take
   it without leaving another short.
 - The old sawyer's plan has only the boards for the orders, so it isn't the most that the log can fetch.
-- Notices keep clear of the total, "Saw the log" and the picked board's tools. On a desktop they're in
-  the window's left half. On a phone they cover the title and "Rules and prices", and move to just
-  above the total once the tools have been scrolled into the upper half.
+- Notices keep clear of the total, "Saw the log" and the picked board's tools, except as Limits says.
+  On a desktop they're in the window's left half. On a phone they cover the title and "Rules and
+  prices", and move to just above the total once the tools have been scrolled into the upper half.
 - A tool's complaint isn't repeated within two seconds, but a different one shows at once.
 - On a phone, Undo, Redo and Wipe off are icons, and the rack gives only sizes.
-- If another tab changes or saws the log while "Saw the log?" is open, a yes saws nothing, and the
-  page says why.
+- If another tab changes or saws the log while the question before sawing is open, a yes saws nothing,
+  and the page says why.
 - Each tab has its own log, but a reload goes to the one that was last opened in any tab.
 - A finger may slip 10 pixels in the first 0.3 seconds of a touch without moving anything.
 - A drag is called off if a shortcut is pressed during it, or if the browser takes the pointer away.
@@ -191,6 +214,7 @@ that fails is whole again and the others are kept, and the page says so when it 
 | order_book.stet | Makes up a log's orders, and the old sawyer's plan, from its number |
 | paint/ | The drawings, on a 2D canvas |
 | mill.stet, grips.stet, edits.stet, keys.stet | The state, and what drags, buttons and keys do to it |
+| presses.stet | Keeps a press to the log and the button that it began on |
 | The rest | A view each |
 
 It uses Stet's look, data table, dialogs, toasts, tooltips, shortcuts, icons and undo. It leaves out

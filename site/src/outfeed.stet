@@ -29,7 +29,9 @@ pub view Outfeed() {
 view Receipt() {
   <section class="receipt" aria-label="What the log fetched">
     // The focus would scroll the log picker away from someone who's only looking through the logs.
-    <h2 tabindex="-1" autofocus={sawing.is_fresh}>"Your {mill.species.label.lower_ascii()} fetched"</h2>
+    <h2 tabindex="-1" autofocus={sawing.is_fresh}>
+      "Your {mill.species.label.lower_ascii()} fetched"
+    </h2>
     <strong id="total">{money(mill.dollars)}</strong>
     <Standing/>
     if not mill.takings.outcomes.is_empty() { <Account/> }

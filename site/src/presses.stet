@@ -30,7 +30,7 @@ pub fn watch() {
     capture: true,
   )
   window.on_pointercancel(event => _ = @logs_pressed.swap_remove(event.pointer_id), capture: true)
-  window.on_mousedown(event => take_focus(event), capture: true)
+  window.on_mousedown(event => hold_focus(event), capture: true)
   window.on_click(event => end(event), capture: true)
 }
 
@@ -45,7 +45,7 @@ fn begin(event: browser.PointerEvent) {
 
 // A typed size is entered when its field loses the focus, which can move a button out from under
 // the press. So a button waits for its click to take the focus.
-fn take_focus(mousedown: Event) {
+fn hold_focus(mousedown: Event) {
   keep_to_its_log(mousedown)
   if is_on(mousedown, "button") and inspector.is_typing() { mousedown.prevent_default() }
 }
