@@ -180,7 +180,8 @@ that fails is whole again and the others are kept, and the page says so when it 
 - **What a press does,** in Chromium, with touch that's only emulated. Generated taps and drags on a
   scrolled page have to go just as far as the hand. A press on any control in sight after a typed
   number has to do what Enter does, one at a tool's edge after a typed size what it does after Enter,
-  and quick ones what the tool's key does. The log's buttons are measured at twelve widths.
+  and quick ones what the tool's key does. The log's buttons are measured at twelve widths. The tests'
+  scroll bars take no room, so one that does was only tried by hand.
 - The ranks below Master sawyer.
 - The rest of the page: gestures, drags that are cut short, keys, undo, saving, damaged saves, two
   tabs (even one that hasn't heard of the other's save), a phone's first screen, where notices go, and

@@ -10,9 +10,6 @@
   --amber: #f0a94b;
   --filled: #6fdc9a;
   background: var(--floor);
-
-  /* Only some logs need a scroll bar, which would otherwise shift the log picker. */
-  scrollbar-gutter: stable;
 }
 
 .mill {
@@ -32,6 +29,9 @@
   padding: 0.4rem 1.25rem;
   min-height: 3.6rem;
   border-bottom: 1px solid var(--line);
+
+  /* Only some logs need a scroll bar. It comes out of the padding, so the log picker holds still. */
+  padding-inline-end: calc(1.25rem - (100vw - 100%));
 }
 
 hgroup { margin: 0 auto 0 0; }
@@ -316,7 +316,7 @@ canvas { display: block; width: 100%; }
    the rack, the end, the picked board's tools and the total, so the end gets what the rest leave. */
 
 @media (max-width: 60rem) {
-  .mill > header { justify-content: space-between; padding-inline: 0.75rem; }
+  .mill > header { justify-content: space-between; padding-inline-start: 0.75rem; }
   hgroup { width: 100%; margin-block: 0.25rem; }
 
   .bench {
@@ -380,6 +380,11 @@ canvas { display: block; width: 100%; }
   .sawing, .sawing.running, .lumber li, .old-plan { grid-template-columns: minmax(0, 1fr); }
   .receipt { width: 100%; }
   .lumber ol { gap: 0.9rem; }
+}
+
+/* A touch screen's scroll bar takes no room. */
+@media (max-width: 60rem) and (pointer: coarse) {
+  .mill > header { padding-inline-end: 0.75rem; }
 }
 
 @media (max-width: 34rem) {
