@@ -1,5 +1,7 @@
 import test_tabs { BrowserTab, css }
-import ./sawyer { open_with, plan_to_split, roll_to_order, saved_boards, saved_setup }
+import ./sawyer {
+  full_plan, open_with, plan_to_order, plan_to_split, roll_to_order, saved_boards, saved_setup,
+}
 
 with test_tabs
 
@@ -105,4 +107,39 @@ test "if a finger is still rolling the log when Split is clicked, Undo takes bac
   expect saved_boards(tab).size == 2 and saved_setup(tab).roll == 90
   tab.click("Undo")
   expect saved_boards(tab) == [(9, -16, 9, 25)] and saved_setup(tab).roll == 90
+}
+
+test "Turn takes the nearest free place, even outside the bark, and Undo leaves the board picked" {
+  set_time_limit(120s)
+  tab = open_with(full_plan)
+  expect tab.texts(css("#total")) == ["$418"]
+  for label in ["Board 2, Wide plank 4 × 26", "Turn"] { tab.click(label) }
+  expect saved_boards(tab)[1] == (15, -21, 26, 4) and tab.texts(css("#total")) == ["$360"]
+  expect tab.is_visible("It's never wholly inside the bark.")
+  tab.click("Undo")
+  expect saved_boards(tab) == full_plan
+    and tab.texts(css(".tools h2, #total")) == ["Board 2", "$418"]
+}
+
+test "Copy and Turn say so if there's no room, and change nothing" {
+  set_time_limit(120s)
+  (boards, tool, complaint) = each(
+    ([(-30, -30, 60, 60)].list(), "Copy", "There's no room for another board of that size."),
+    ([(-48, -48, 60, 40), (-48, -7, 60, 55)].list(), "Turn", "Board 1 has no room to turn."),
+  )
+
+  tab = open_with(boards)
+  tab.press("n")
+  tab.click(tool)
+  expect tab.is_visible(complaint) and saved_boards(tab) == boards and tab.is_disabled("Undo")
+}
+
+test "a copy is picked, and once Undo has taken it away no board is" {
+  set_time_limit(120s)
+  tab = open_with(plan_to_order, roll: roll_to_order)
+  for key in ["n", "n", "c"] { tab.press(key) }
+  expect saved_boards(tab) == plan_to_order + [(-9, -9, 3, 15)]
+  expect tab.texts(css(".tools h2, #total")) == ["Board 5", "$243"]
+  tab.click("Undo")
+  expect saved_boards(tab) == plan_to_order and tab.texts(css(".tools h2, #total")) == ["$234"]
 }

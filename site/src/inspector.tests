@@ -227,3 +227,13 @@ test "quick presses on one spot of a tool do what as many presses of its key do,
     while tab.is_enabled("Undo") { tab.press("control+z") }
   }
 }
+
+test "S does nothing while a size field has the focus, even after Enter" {
+  set_time_limit(120s)
+  tab = open_with([(9, -16, 3, 25)])
+  tab.press("n")
+  tab.type("Width", "9")
+  for key in ["enter", "s"] { tab.press(key) }
+  expect saved_boards(tab) == [(9, -16, 9, 25)] and tab.texts(css("#total")) == ["$81"]
+  expect tab.count(css(".toast, #notices")) == 0
+}

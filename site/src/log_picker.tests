@@ -89,3 +89,31 @@ test "in any window, the log's buttons hold still and keep the focus, whatever l
 
   expect tab.stored(:local, "yard") == saved
 }
+
+test "a log that's opened again keeps its roll, but not its pick, its depth or its steps to undo" {
+  set_time_limit(120s)
+  tab = open_with(plan_to_order, roll: roll_to_order)
+  for key in ["n", "]"] { tab.press(key) }
+  tab.type("Look inside", "250")
+  expect tab.is_visible("Board 1") and tab.is_visible("250 cm") and tab.is_enabled("Undo")
+  tab.type("Log number", "2")
+  tab.press("tab")
+  expect tab.is_visible("Walnut, no.") and tab.texts(css("#total")) == ["$0"]
+  expect tab.value("Look inside") == "0"
+  tab.click("Previous log")
+  expect tab.is_visible("135°") and tab.texts(css("#total")) == ["$233"]
+  expect tab.count(css(".tools")) == 0 and tab.value("Look inside") == "0"
+  expect tab.is_disabled("Undo")
+}
+
+test "each tab has its own log, and a reload goes to the one that was last opened in any" {
+  set_time_limit(120s)
+  tab = open_with(plan_to_order, roll: roll_to_order)
+  other = open_tab("/")
+  for _ in 0..2 { other.click("Next log") }
+  wait(1s)
+  expect tab.value("Log number") == "1" and tab.texts(css("#total")) == ["$234"]
+  tab.reload()
+  expect tab.value("Log number") == "3"
+  expect saved_setup(tab) == setup_of(plan_to_order, roll_to_order)
+}

@@ -1,5 +1,5 @@
 import test_tabs { BrowserTab, css, open_blank_tab }
-import ./sawyer { open_with, saved_job }
+import ./sawyer { open_with, plan_to_order, roll_to_order, saved_boards, saved_job, saw_it }
 
 with test_tabs
 
@@ -108,4 +108,16 @@ test "however a drag is cut short, the page goes back to what's saved" {
   }
 
   expect figures(tab) == shown_before and saved_job(tab) == saved_before
+}
+
+test "with storage full, a log is still sawn, with a notice, and is whole again after a reload" {
+  set_time_limit(120s)
+  tab = open_with(plan_to_order, roll: roll_to_order)
+  tab.set_storage_full(true)
+  saw_it(tab)
+  expect tab.texts(css(".receipt #total")) == ["$234"]
+  expect tab.has_text(css("#notices"), "couldn't be saved")
+  tab.reload()
+  expect tab.is_visible("Saw the log") and tab.texts(css("#total")) == ["$234"]
+  expect saved_boards(tab) == plan_to_order
 }

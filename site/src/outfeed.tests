@@ -172,3 +172,15 @@ test "Master sawyer needs all three orders, unless the log was sawn before there
   old_tab = open_old_save(masters_plan[..9], roll_to_order, is_sawn: true, browser: "old")
   expect old_tab.is_visible("Master sawyer") and old_tab.is_visible("There's no higher rank.")
 }
+
+test "after the last log, Pull another log goes round to the first that's still whole" {
+  set_time_limit(120s)
+  tab = open_with(plan_to_order, roll: roll_to_order)
+  saw_it(tab)
+  tab.type("Log number", "9999")
+  tab.press("enter")
+  tab.click("Add Beam 18 × 14")
+  saw_it(tab)
+  tab.click("Pull another log")
+  expect tab.value("Log number") == "2"
+}
