@@ -1,4 +1,5 @@
 // What a drag on the end of the log does. Points are in centimeters from the middle of the butt.
+import ./places { corners_of, middle_of, point_of }
 import ./rules/board { Board, saw_reach }
 import ./rules/fitting { Wish, nearest_place, stretched, wish_around, wish_for }
 import ./rules/plan { Plan }
@@ -11,17 +12,6 @@ pub type Grip =
   | moving(index: Int)
   | stretching(index: Int, corner: (Int, Int), anchor: (Int, Int))
   | carrying(width: Int, height: Int)
-
-pub fn corners_of(board: Board) -> List<(Int, Int)> {
-  (left, top, right, bottom) = (Int(board.left), Int(board.top), board.right(), board.bottom())
-  [(left, top), (right, top), (right, bottom), (left, bottom)]
-}
-
-pub fn point_of(corner: (Int, Int)) -> Point { Point { x: F64(corner.0), y: F64(corner.1) } }
-
-pub fn middle_of(board: Board) -> Point {
-  point_of((board.left + board.right(), board.top + board.bottom())) / 2.0
-}
 
 // What a press takes hold of. `wood` is the outline of the slice that's showing, and `slack` is how
 // far the pointer may miss a corner by.

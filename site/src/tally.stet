@@ -2,6 +2,7 @@
 import fields
 import extra/data_table { column }
 import ./mill
+import ./rules/bark { mm_per_cm }
 import ./rules/grades { Grade }
 import ./rules/lumber { Piece }
 import ./wood/shape { log_length }
@@ -71,7 +72,7 @@ view RunBar(piece: Piece) {
     <rect class="lost" y="17" width={log_length} height="10"/>
     <rect class="kept" x={piece.run.start} width={piece.run.length()} height="44" rx="6"/>
     for i, knot in piece.knots key i {
-      <circle class.dead={knot.is_dead} cx={piece.crossing_of(knot).z / 10} cy="22" r="12"/>
+      <circle class.dead={knot.is_dead} cx={piece.crossing_of(knot).z / mm_per_cm} cy="22" r="12"/>
     }
   </svg>
 }

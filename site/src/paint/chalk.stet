@@ -1,12 +1,12 @@
 // The boards as they're marked on the end of the log.
 import browser
 import math { pi }
-import /site/src/grips { corners_of, middle_of, point_of }
+import /site/src/places { corners_of, middle_of, point_of }
 import /site/src/rules/board { Board }
 import /site/src/rules/lumber { Piece }
 import /site/src/wood/point { Point }
-import ./colors { color_of, waste }
-import ./pen { Pen, chalk_white, fill, ink, stroke, trace_circle, trace_cone, trace_polygon, write }
+import ./colors { chalk_white, color_of, ink, waste }
+import ./pen { Pen, fill, stroke, trace_circle, trace_cone, trace_polygon, write }
 
 fn trace_board(pen: Pen, board: Board) { trace_polygon(pen, corners_of(board).map(point_of)) }
 

@@ -1,7 +1,14 @@
-// The colors that stand for grades. The badges in style.css have the same ones.
+// The colors that the drawings share. style.css has the same ones for amber, knots and grades.
 import /site/src/rules/grades { Grade }
 import /site/src/rules/lumber { Piece }
 import /site/src/wood/color { Color, rgb }
+
+pub const amber = "#f0a94b"
+pub const chalk_white = "#fff8e8"
+pub const ink = "#1c1510"
+pub const guide_line = "#6e5d4b"
+pub const sound_knot = "#9a4a17"
+pub const dead_knot = "#120a04"
 
 pub const waste = rgb(0xf0574a)
 

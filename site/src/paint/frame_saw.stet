@@ -1,7 +1,7 @@
 // A frame saw going down the log. It leaves the boards behind it, which then drift apart.
 import browser
 import math { tau }
-import /site/src/grips { middle_of }
+import /site/src/places { middle_of }
 import /site/src/rules/board { Board }
 import /site/src/rules/lumber { Piece }
 import /site/src/wood/color { Color }

@@ -1,9 +1,11 @@
 // One piece of lumber lying flat, with its end beside it. The pen works in centimeters.
 import browser
 import math { pi }
+import /site/src/places { centimeters }
 import /site/src/rules/lumber { Piece }
 import /site/src/wood/point { Point }
 import /site/src/wood/shape { log_length }
+import ./colors { amber, dead_knot, guide_line }
 import ./pen { Pen, fill, stroke, trace_polygon }
 
 pub const row_span = 440
@@ -19,7 +21,7 @@ pub fn paint_face(pen: Pen, piece: Piece, image: OffscreenCanvas) {
   (left, length, breadth) = (row_start + piece.run.start, piece.run.length(), piece.board.breadth())
   pen.begin_path()
   pen.rect(F64(row_start) + 0.3, 0.3, F64(log_length) - 0.6, F64(breadth) - 0.6)
-  stroke(pen, "#6e5d4b", 0.3, dash: 2.0)
+  stroke(pen, guide_line, 0.3, dash: 2.0)
   if length == 0 { return }
 
   // A dark copy, a little lower, gives the board an edge.
@@ -50,10 +52,10 @@ pub fn paint_end(pen: Pen, piece: Piece, image: OffscreenCanvas, is_turned: Bool
 // A knot may be buried in a board, or show only on another side, so each gets a mark.
 pub fn paint_knot_marks(pen: Pen, piece: Piece) {
   for knot in piece.knots {
-    x = F64(row_start) + F64(piece.crossing_of(knot).z) / 10.0
+    x = F64(row_start) + centimeters(piece.crossing_of(knot).z)
     tip = Point { x, y: F64(piece.board.breadth()) + 2.4 }
     trace_polygon(pen, [tip, tip + Point { x: 1.7, y: 2.8 }, tip + Point { x: -1.7, y: 2.8 }])
-    fill(pen, if knot.is_dead { "#120a04" } else { "#f0a94b" })
-    stroke(pen, "#f0a94b", 0.4)
+    fill(pen, if knot.is_dead { dead_knot } else { amber })
+    stroke(pen, amber, 0.4)
   }
 }

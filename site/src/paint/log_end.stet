@@ -9,8 +9,9 @@ import /site/src/wood/point { Point }
 import /site/src/wood/shape { log_length }
 import /site/src/wood/species { Species }
 import /site/src/wood/tree { outline, turn_of }
+import ./colors { amber, chalk_white }
 import ./pen {
-  Pen, chalk_white, fill, fresh_pen, stroke, trace_circle, trace_cone, trace_line, trace_polygon,
+  Pen, fill, fresh_pen, stroke, trace_circle, trace_cone, trace_line, trace_polygon,
 }
 
 // The canvas shows this many centimeters each way.
@@ -35,7 +36,7 @@ pub fn paint_dial(pen: Pen, roll: Int) {
 
   knob = turn_of(roll - 90) * dial_radius
   trace_circle(pen, knob, 1.6)
-  fill(pen, "#f0a94b")
+  fill(pen, amber)
   for side in [-1.0, 1.0] {
     (ahead, outward) = (turn_of(roll) * side, turn_of(roll - 90))
     base = knob + ahead * 0.35

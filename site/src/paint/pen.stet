@@ -6,9 +6,6 @@ import /site/src/wood/point { Point, whole }
 
 pub type Pen = CanvasRenderingContext2D
 
-pub const chalk_white = "#fff8e8"
-pub const ink = "#1c1510"
-
 // Wipes the canvas, gives it a pixel for each of the screen's, and scales its pen so that it's
 // `width` by `height` units.
 pub fn fresh_pen(canvas: HTMLCanvasElement, width: F64, height: F64) -> Pen? {

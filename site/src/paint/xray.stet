@@ -1,14 +1,15 @@
 // The log as if it were made of glass, to show how each board runs through it.
 import browser
+import /site/src/places { centimeters, middle_of_ball }
 import /site/src/rules/lumber { Piece }
 import /site/src/wood/branches { Branch }
 import /site/src/wood/color { rgb }
-import /site/src/wood/point { Point, Point3 }
+import /site/src/wood/point { Point }
 import /site/src/wood/shape { log_length }
 import ./camera { far_to_near, project }
-import ./colors { color_of, waste }
+import ./colors { amber, chalk_white, color_of, dead_knot, guide_line, sound_knot, waste }
 import ./pen {
-  Pen, chalk_white, fill, stroke, trace_circle, trace_cone, trace_line, trace_polygon, write,
+  Pen, fill, stroke, trace_circle, trace_cone, trace_line, trace_polygon, write,
 }
 import ./solids { Hoop, end_corners, paint_block, paint_staves }
 
@@ -17,7 +18,7 @@ const glass = rgb(0xb98a55)
 pub fn paint_ruler(pen: Pen) {
   foot = Point { x: 12.0, y: 43.0 }
   trace_line(pen, [project(foot.at_depth(0.0)), project(foot.at_depth(F64(log_length)))])
-  stroke(pen, "#6e5d4b", 0.5)
+  stroke(pen, guide_line, 0.5)
   for depth in 0..=log_length by 100 {
     mark = project(foot.at_depth(F64(depth)))
     trace_line(pen, [mark, mark + Point { x: 3.0, y: 1.2 }])
@@ -83,14 +84,13 @@ pub fn paint_pick(pen: Pen, piece: Piece) {
   paint_block(pen, piece.board, 0, piece.run.start, waste, 0.45)
   for knot in piece.knots {
     ball = piece.crossing_of(knot)
-    middle = Point3 { x: F64(ball.x), y: F64(ball.y), z: F64(ball.z) } / 10.0
-    trace_circle(pen, project(middle), 1.2 + F64(ball.radius) / 10.0)
-    fill(pen, if knot.is_dead { "#120a04" } else { "#9a4a17" })
+    trace_circle(pen, project(middle_of_ball(ball)), 1.2 + centimeters(ball.radius))
+    fill(pen, if knot.is_dead { dead_knot } else { sound_knot })
     stroke(pen, chalk_white, 0.7)
   }
 }
 
 pub fn paint_cursor(pen: Pen, hoop: Hoop) {
   trace_polygon(pen, hoop.map(project))
-  stroke(pen, "#f0a94b", 1.1)
+  stroke(pen, amber, 1.1)
 }
