@@ -2,12 +2,12 @@
 import fields
 import icons { Icon }
 import extra/data_table { column }
-import widgets/dialog
 import widgets/shortcuts
 import ./keys
 import ./rules/board { blade_width, thinnest_to_split }
 import ./rules/grades { Grade }
 import ./rules/prices { Kind, firewood_under, short_under }
+import ./titled_dialog { TitledDialog }
 import ./words { money }
 
 data PriceLine { kind: Text, size: Text, clear: Text, select: Text, common: Text, rustic: Text }
@@ -36,13 +36,7 @@ pub view HelpButton() {
 
   <button on.click={@is_open = true}><Icon name={icons.book_open}/>"Rules and prices"</button>
   if @is_open {
-    <dialog.Dialog class="help" aria-label="How to saw a log" on.close={@is_open = false}>
-      <header>
-        <h2>"How to saw a log"</h2>
-        <button class="ghost icon" aria-label="Close" on.click={@is_open = false}>
-          <Icon name={icons.x}/>
-        </button>
-      </header>
+    <TitledDialog class="help" title="How to saw a log" on.close={@is_open = false}>
       <Rules/>
       <h3>"Orders"</h3>
       <OrderRules/>
@@ -50,7 +44,7 @@ pub view HelpButton() {
       <PriceList/>
       <h3>"Keys"</h3>
       <shortcuts.Sheet commands={keys.commands}/>
-    </dialog.Dialog>
+    </TitledDialog>
   }
 }
 

@@ -7,7 +7,7 @@ import ./paint/laid_out { row_margin, row_span }
 import ./paint/pen { fresh_pen }
 import ./rules/lumber { Piece }
 import ./screen
-import ./words { GradeBadge, knot_words, money, name_of }
+import ./words { GradeBadge, NumberDisk, knot_words, money, name_of }
 
 pub view LumberList() {
   var is_turned = false
@@ -55,7 +55,7 @@ view LaidOut(index: Int, piece: Piece, is_turned: Bool) {
   <li>
     <div>
       <h3>
-        <span class="disk">{index + 1}</span>
+        <NumberDisk number={index + 1}/>
         <span class="name">{name_of(piece)}</span>
         <span class="price">{money(piece.dollars)}</span>
       </h3>

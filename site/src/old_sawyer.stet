@@ -1,9 +1,7 @@
 // A roll and a plan that would have filled all three orders, to look at once the log is sawn.
 import browser
 import fields
-import icons { Icon }
 import extra/data_table { column }
-import widgets/dialog
 import ./end_view
 import ./mill
 import ./order_book { OrderBook }
@@ -11,8 +9,9 @@ import ./rules/lumber { Piece }
 import ./rules/sharing { Orders }
 import ./rules/takings { takings_of }
 import ./screen
+import ./titled_dialog { TitledDialog }
 import ./wood/tree { core_outline }
-import ./words { GradeBadge, OrderTag, TakerTag, Terms }
+import ./words { BoardCell, GradeBadge, NumberDisk, OrderTag, Terms }
 
 pub view OldSawyerButton(book: OrderBook) {
   var is_open = false
@@ -25,19 +24,9 @@ pub view OldSawyerButton(book: OrderBook) {
 
   <button on.click={open()}>"See the old sawyer's plan"</button>
   if @is_open {
-    <dialog.Dialog
-      class="old-sawyer"
-      aria-label="The old sawyer's plan"
-      on.close={@is_open = false}
-    >
-      <header>
-        <h2>"The old sawyer's plan"</h2>
-        <button class="ghost icon" aria-label="Close" on.click={@is_open = false}>
-          <Icon name={icons.x}/>
-        </button>
-      </header>
+    <TitledDialog class="old-sawyer" title="The old sawyer's plan" on.close={@is_open = false}>
       <OldPlan book={book}/>
-    </dialog.Dialog>
+    </TitledDialog>
   }
 }
 
@@ -105,10 +94,9 @@ view OldBoards(pieces: List<Piece>, orders: Orders) {
   <data_table.Table table={@table} label="The old sawyer's boards" cards={false}>
     view cell(line, field) {
       match field {
-        "number" => <span class="board-name">
-          <span class="disk">{line.number}</span>
-          <TakerTag outcomes={@outcomes} board={line.number - 1}/>
-        </span>
+        "number" => <BoardCell outcomes={@outcomes} board={line.number - 1}>
+          <NumberDisk number={line.number}/>
+        </BoardCell>
         "grade" => <GradeBadge piece={pieces[line.number - 1]}/>
         else => "{@table.cell_text(line, field)}"
       }

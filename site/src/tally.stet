@@ -6,7 +6,7 @@ import ./rules/bark { mm_per_cm }
 import ./rules/grades { Grade }
 import ./rules/lumber { Piece }
 import ./wood/shape { log_length }
-import ./words { GradeBadge, TakerTag, money, name_of }
+import ./words { BoardCell, GradeBadge, NumberDisk, money, name_of }
 
 // These are what the columns sort by.
 data Line { number: Int, length: Int, grade: Int, dollars: Int }
@@ -42,10 +42,9 @@ pub view Tally() {
     view cell(line, field) {
       piece = mill.pieces.get(line.number - 1) else return
       match field {
-        "number" => <span class="board-name">
+        "number" => <BoardCell outcomes={mill.takings.outcomes} board={line.number - 1}>
           <BoardButton number={line.number} piece={piece}/>
-          <TakerTag outcomes={mill.takings.outcomes} board={line.number - 1}/>
-        </span>
+        </BoardCell>
         "length" => <span class="usable"><RunBar piece={piece}/>"{line.length} cm"</span>
         "grade" => <GradeBadge piece={piece}/>
         else => "{money(line.dollars)}"
@@ -61,7 +60,7 @@ view BoardButton(number: Int, piece: Piece) {
     aria-current={mill.selected == number - 1}
     on.click={mill.select(number - 1)}
   >
-    <span class="disk">{number}</span>
+    <NumberDisk number={number}/>
     {name_of(piece)}
   </button>
 }

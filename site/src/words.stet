@@ -78,10 +78,14 @@ pub fn progress(outcome: Outcome) -> Text {
   if outcome.taken == 0 { suiting } else { "{suiting}; other orders took {outcome.taken}" }
 }
 
-// `board` is a position in the plan. It's none if no order gets that board.
+// The position of the order that gets a board, if any does. `board` is a position in the plan.
+fn taker_of(outcomes: [Outcome], board: Int) -> Int? {
+  outcomes.find_where(outcome => outcome.boards.has(board))
+}
+
 pub fn destination(outcomes: [Outcome], board: Int) -> Text? {
-  taker = try outcomes.first_where(outcome => outcome.boards.has(board))
-  "It goes to {taker.order.purpose}."
+  taker = try taker_of(outcomes, board)
+  "It goes to {outcomes[taker].order.purpose}."
 }
 
 // Only a board of the order's thickness can have been meant for it.
@@ -94,11 +98,17 @@ pub view OrderTag(position: Int, ...span) {
   <span class="order-tag" ...>{["A", "B", "C"][position]}</span>
 }
 
-// The tag of the order that a board goes to, if there is one.
-pub view TakerTag(outcomes: [Outcome], board: Int) {
-  position = outcomes.find_where(outcome => outcome.boards.has(board)) else return
+pub view NumberDisk(number: Int) { <span class="disk">{number}</span> }
 
-  <OrderTag position={position} role="img" aria-label="For {outcomes[position].order.purpose}"/>
+// The first cell of a board's row in a table. The children name the board, and are followed by the
+// tag of the order that it goes to, if there is one.
+pub view BoardCell(outcomes: [Outcome], board: Int, children: view()) {
+  <span class="board-name">
+    children()
+    if taker_of(outcomes, board) is some(taker) {
+      <OrderTag position={taker} role="img" aria-label="For {outcomes[taker].order.purpose}"/>
+    }
+  </span>
 }
 
 pub fn next_goal(takings: Takings) -> Text {

@@ -10,9 +10,7 @@ import /site/src/wood/shape { log_length }
 import /site/src/wood/species { Species }
 import /site/src/wood/tree { outline, turn_of }
 import ./colors { amber, chalk_white }
-import ./pen {
-  Pen, fill, fresh_pen, stroke, trace_circle, trace_cone, trace_line, trace_polygon,
-}
+import ./pen { Pen, fill, fresh_pen, stroke, trace_circle, trace_cone, trace_line, trace_polygon }
 
 // The canvas shows this many centimeters each way.
 pub const end_span = 100.0

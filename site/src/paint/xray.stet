@@ -8,9 +8,7 @@ import /site/src/wood/point { Point }
 import /site/src/wood/shape { log_length }
 import ./camera { far_to_near, project }
 import ./colors { amber, chalk_white, color_of, dead_knot, guide_line, sound_knot, waste }
-import ./pen {
-  Pen, fill, stroke, trace_circle, trace_cone, trace_line, trace_polygon, write,
-}
+import ./pen { Pen, fill, stroke, trace_circle, trace_cone, trace_line, trace_polygon, write }
 import ./solids { Hoop, end_corners, paint_block, paint_staves }
 
 const glass = rgb(0xb98a55)
