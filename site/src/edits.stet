@@ -1,9 +1,9 @@
 // The changes that buttons and keys make to the plan. Each one says so if it can't be made.
-import widgets/toasts
+import ./complaints
 import ./mill
-import ./rules/board { Board, Side, board_at, max_side, min_side, thinnest_to_split }
+import ./rules/board { Board, Side, board_at, thinnest_to_split }
 import ./rules/fitting { Wish, nearest_place, resized, wish_around, wish_for }
-import ./rules/plan { Plan, max_boards }
+import ./rules/plan { Plan }
 import ./rules/yard { Setup }
 import ./wood/point { whole }
 
@@ -21,16 +21,10 @@ fn add_near(wish: Wish) {
     commit(plan)
     mill.select(plan.boards.size - 1)
   } else if plan.is_full() {
-    complain_of_full_saw()
+    complaints.saw_is_full()
   } else {
-    complain("There's no room for another board of that size.")
+    complaints.show("There's no room for another board of that size.")
   }
-}
-
-pub fn complain_of_full_saw() { complain("The saw takes at most {max_boards} boards.") }
-
-pub fn complain_of_side() {
-  complain("A side is a whole number from {min_side} to {max_side} cm.")
 }
 
 pub fn duplicate() {
@@ -46,11 +40,11 @@ pub fn split() {
     mill.commit(mill.setup)
     commit(plan)
   } else if board.halves() is none {
-    complain(
+    complaints.show(
       "Board {index + 1} is too thin to split. It has to be at least {thinnest_to_split} cm thick."
     )
   } else {
-    complain_of_full_saw()
+    complaints.saw_is_full()
   }
 }
 
@@ -75,7 +69,7 @@ pub fn nudge(across: Int, down: Int) {
 pub fn resize(width: Int, height: Int) {
   index = mill.selected else return
   if Side.of(width) is none or Side.of(height) is none {
-    complain_of_side()
+    complaints.not_a_side()
   } else {
     put_in_place(resized(mill.setup.plan, index, width, height), "be {width} × {height}")
   }
@@ -95,16 +89,8 @@ fn put_in_place(found: Board?, attempt: Str) {
   if found is some(board) and plan.replace(index, board) {
     commit(plan)
   } else {
-    complain("Board {index + 1} has no room to {attempt}.")
+    complaints.show("Board {index + 1} has no room to {attempt}.")
   }
-}
-
-// A key that's held down would otherwise fill the screen with toasts.
-pub action complain(text: Text) {
-  skip if running for text
-
-  toasts.show(text, duration: 2s)
-  await sleep(2s)
 }
 
 pub fn roll_by(degrees: Int) {

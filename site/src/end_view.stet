@@ -1,59 +1,22 @@
 // The end of the log, where the boards are chalked.
 import browser
-import worker
-import ./edits
+import ./complaints
 import ./grips { Grip, grip_at }
 import ./inspector { enter_typed_size }
 import ./keys
 import ./mill
-import ./paint/chalk
-import ./paint/log_end
-import ./paint/pen { image_of }
-import ./rules/bark { Bark }
-import ./rules/lumber { Piece }
+import ./paint/log_end { RolledLog, paint_end }
 import ./screen
-import ./wood/pictures { slice_picture }
+import ./slices
 import ./wood/point { Point }
-import ./wood/tree { core_outline, outline, turn_of }
+import ./wood/tree { core_outline, outline }
 
 // A finger can slip this far as it taps, which on a phone is a few centimeters of log. A move
 // that's as small, but is meant, takes longer.
 const tap_pixels = 10.0
 const tap_milliseconds = 300.0
 
-pub var slice_image: OffscreenCanvas? = none
-
 live core = core_outline(mill.trunk.bark)
-
-// A rough picture keeps up with the slider, and a sharp one follows when that rests.
-task picture_slice {
-  restart on mill.number, mill.depth
-
-  (grain, z) = (mill.grain, F64(mill.depth) + 0.5)
-  @slice_image = image_of(slice_picture(grain, z, 200))
-  await sleep(120ms)
-  sharp = await worker.run(() => slice_picture(grain, z, 1100)) else return
-  @slice_image = image_of(sharp)
-}
-
-pub fn paint_end(
-  canvas: HTMLCanvasElement,
-  roll: Int,
-  bark: Bark,
-  core: [Point],
-  pieces: [Piece],
-  selected: Piece? = none,
-) {
-  pen = log_end.end_pen(canvas) else return
-  log_end.paint_dial(pen, roll)
-  log_end.paint_trunk_behind(pen, bark, mill.species, mill.depth)
-  if @slice_image is some(image) { log_end.paint_slice(pen, image, roll) }
-  chalk.paint_tints(pen, pieces)
-  log_end.paint_knot_shadows(pen, mill.tree.branches.map(branch => branch.turned(turn_of(roll))))
-  chalk.paint_overhangs(pen, pieces, core)
-  log_end.paint_core(pen, core)
-  chalk.paint_outlines(pen, pieces, selected)
-}
 
 // Where the end of the log is in the window, in pixels.
 data Frame { middle: Point, pixels_per_cm: F64 }
@@ -99,11 +62,19 @@ pub view EndView() {
   var pressed: Press? = none
 
   task repaint {
-    restart on mill.setup, mill.selected, @slice_image, screen.size
+    restart on mill.setup, mill.selected, slices.looked_at, screen.size
 
     await next_draw()
+    log = RolledLog {
+      species: mill.species,
+      roll: mill.roll,
+      bark: mill.trunk.bark,
+      branches: mill.branches,
+      core: @core,
+    }
+
     canvas: HTMLCanvasElement = document.element("canvas#end")
-    paint_end(canvas, mill.roll, mill.trunk.bark, @core, mill.pieces, selected: mill.selected_piece)
+    paint_end(canvas, log, slices.looked_at, mill.pieces, selected: mill.selected_piece)
   }
 
   fn press(event: PointerEvent) {
@@ -124,7 +95,7 @@ pub view EndView() {
 
     // A board that's being drawn is picked as soon as it exists.
     is_drawing_in_vain = mill.drag?.grip == :drawing and mill.selected is none
-    if is_drawing_in_vain and mill.setup.plan.is_full() { edits.complain_of_full_saw() }
+    if is_drawing_in_vain and mill.setup.plan.is_full() { complaints.saw_is_full() }
   }
 
   // A tap's click goes to whatever is under the finger as it's lifted, which may now be the rack.

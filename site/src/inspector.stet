@@ -1,6 +1,7 @@
 // The board that's picked: its size, its tools, and how it would turn out.
 import browser
 import icons { Icon }
+import ./complaints
 import ./edits
 import ./mill
 import ./rules/board { max_side, min_side }
@@ -90,7 +91,7 @@ fn enter(dimension: Dimension, text: Str) {
   match (dimension, text.to_int()) {
     (:width, some(width)) => edits.resize(width, board.height)
     (:height, some(height)) => edits.resize(board.width, height)
-    (_, none) => edits.complain_of_side()
+    (_, none) => complaints.not_a_side()
   }
 }
 

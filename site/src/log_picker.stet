@@ -1,7 +1,7 @@
 // Which log is on the carriage. A number means the same log to everyone, so friends can compare.
 import browser
 import icons { Icon }
-import ./edits
+import ./complaints
 import ./mill
 import ./rules/yard { LogNumber, last_number }
 
@@ -9,7 +9,7 @@ fn open(number: Int?) {
   if number is some(whole) and LogNumber.of(whole) is some(log) {
     if log != mill.number { mill.open(log) }
   } else {
-    edits.complain("Logs are numbered from 1 to {last_number}.")
+    complaints.show("Logs are numbered from 1 to {last_number}.")
   }
 }
 

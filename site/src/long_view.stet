@@ -1,12 +1,12 @@
 // The whole length of the log, with the boards running through it.
 import browser
-import ./end_view
 import ./keys
 import ./mill
 import ./paint/camera
 import ./paint/solids
 import ./paint/xray
 import ./screen
+import ./slices
 import ./wood/point { whole }
 
 live hoops = solids.hoops_from(mill.trunk.bark, 0)
@@ -18,7 +18,7 @@ fn paint(canvas: HTMLCanvasElement) {
   xray.paint_boards(pen, mill.pieces, mill.selected is not none)
   xray.paint_branches(pen, mill.branches)
   xray.paint_near_wall(pen, @hoops)
-  if end_view.slice_image is some(image) {
+  if slices.looked_at.image is some(image) {
     pen.global_alpha = if mill.pieces.is_empty() { 0.95 } else { 0.4 }
     solids.drape_slice(pen, image, mill.roll, F64(mill.depth))
     pen.global_alpha = 1
@@ -32,7 +32,7 @@ pub view LongView() {
   var is_held = false
 
   task repaint {
-    restart on mill.setup, mill.selected, end_view.slice_image, screen.size
+    restart on mill.setup, mill.selected, slices.looked_at, screen.size
 
     await next_draw()
     paint(document.element("canvas#long"))

@@ -11,7 +11,7 @@ import ./wood/grain { Grain }
 import ./wood/point { Point }
 import ./wood/shape { log_length }
 import ./wood/species { species_of }
-import ./wood/tree { Tree, turn_of }
+import ./wood/tree { Tree }
 
 // A press is only a click until the pointer has gone this many centimeters.
 const click_slack = 0.7
@@ -56,7 +56,7 @@ pub live species = species_of(@number)
 pub live tree = Tree(@number)
 pub live grain = Grain(@tree)
 pub live trunk = @tree.rolled(@roll)
-pub live branches = @tree.branches.map(branch => branch.turned(turn_of(@roll)))
+pub live branches = @tree.rolled_branches(@roll)
 pub live pieces = @setup.plan.boards.map(board => @trunk.cut(board))
 live order_book = if @has_orders { order_book_for(@tree) } else { none }
 

@@ -2,13 +2,14 @@
 import browser
 import fields
 import extra/data_table { column }
-import ./end_view
 import ./mill
 import ./order_book { OrderBook }
+import ./paint/log_end { RolledLog, paint_end }
 import ./rules/lumber { Piece }
 import ./rules/sharing { Orders }
 import ./rules/takings { takings_of }
 import ./screen
+import ./slices
 import ./titled_dialog { TitledDialog }
 import ./wood/tree { core_outline }
 import ./words { BoardCell, GradeBadge, NumberDisk, OrderTag, Terms }
@@ -16,13 +17,7 @@ import ./words { BoardCell, GradeBadge, NumberDisk, OrderTag, Terms }
 pub view OldSawyerButton(book: OrderBook) {
   var is_open = false
 
-  // The sawyer may have left the end view partway along the log.
-  fn open() {
-    mill.look_at(0)
-    @is_open = true
-  }
-
-  <button on.click={open()}>"See the old sawyer's plan"</button>
+  <button on.click={@is_open = true}>"See the old sawyer's plan"</button>
   if @is_open {
     <TitledDialog class="old-sawyer" title="The old sawyer's plan" on.close={@is_open = false}>
       <OldPlan book={book}/>
@@ -36,11 +31,12 @@ view OldPlan(book: OrderBook) {
   live pieces = book.old_sawyers_setup.plan.boards.map(board => @trunk.cut(board))
 
   task repaint {
-    restart on end_view.slice_image, screen.size
+    restart on slices.butt, screen.size
 
     await next_draw()
-    canvas: HTMLCanvasElement = document.element("canvas#old-end")
-    end_view.paint_end(canvas, @roll, @trunk.bark, core_outline(@trunk.bark), @pieces)
+    (branches, core) = (mill.tree.rolled_branches(@roll), core_outline(@trunk.bark))
+    log = RolledLog { species: mill.species, roll: @roll, bark: @trunk.bark, branches, core }
+    paint_end(document.element("canvas#old-end"), log, slices.butt, @pieces)
   }
 
   <div class="old-plan">

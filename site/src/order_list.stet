@@ -1,6 +1,6 @@
 // The log's orders, and how each one stands. They add boards as the rack does.
+import ./board_source { BoardSource }
 import ./mill
-import ./rack { BoardSource }
 import ./rules/takings { Outcome }
 import ./words { OrderTag, Terms, money, progress }
 

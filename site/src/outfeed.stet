@@ -3,7 +3,7 @@ import ./lumber_list { LumberList }
 import ./mill
 import ./old_sawyer { OldSawyerButton }
 import ./sawing { SawingView }
-import ./till { Standing }
+import ./standing { Standing }
 import ./wood/point { whole }
 import ./words { OrderTag, money, progress }
 

@@ -2,9 +2,9 @@
 import widgets/dialog
 import widgets/toasts
 import ./mill
-import ./rules/ranks { Rank }
 import ./sawing
-import ./words { money, next_goal }
+import ./standing { Standing }
+import ./words { money }
 
 pub view Till() {
   <footer class="till">
@@ -35,19 +35,4 @@ fn saw() {
   } else {
     toasts.show("The plan has changed since you were asked, so the log wasn't sawn.")
   }
-}
-
-pub view Standing() {
-  rank = mill.takings.rank()
-
-  <div class="standing">
-    <p>
-      <b>{rank.title}</b>
-      <span class="stars" role="img" aria-label="{Int(rank)} of {Int(Rank.master)} stars">
-        {"★".repeat(Int(rank))}
-        <span>{"★".repeat(Int(Rank.master) - Int(rank))}</span>
-      </span>
-    </p>
-    <small>{next_goal(mill.takings)}</small>
-  </div>
 }

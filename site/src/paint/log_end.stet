@@ -1,6 +1,7 @@
 // The log seen from its butt. The pen works in centimeters, from the middle of the butt.
 import browser
 import /site/src/rules/bark { Bark }
+import /site/src/rules/lumber { Piece }
 import /site/src/wood/branches { Branch }
 import /site/src/wood/color { rgb }
 import /site/src/wood/grain { bark_thickness }
@@ -9,6 +10,7 @@ import /site/src/wood/point { Point }
 import /site/src/wood/shape { log_length }
 import /site/src/wood/species { Species }
 import /site/src/wood/tree { outline, turn_of }
+import ./chalk
 import ./colors { amber, chalk_white }
 import ./pen { Pen, fill, fresh_pen, stroke, trace_circle, trace_cone, trace_line, trace_polygon }
 
@@ -17,14 +19,40 @@ pub const end_span = 100.0
 
 const dial_radius = 48.2
 
-pub fn end_pen(canvas: HTMLCanvasElement) -> Pen? {
-  pen = try fresh_pen(canvas, end_span, end_span)
+// `core` is the outline of the wood that runs the whole length. It and the branches have been
+// rolled along with the bark.
+pub data RolledLog {
+  species: Species,
+  roll: Int,
+  bark: read Bark,
+  branches: [Branch],
+  core: [Point],
+}
+
+// The log cut across, `depth` centimeters from the butt. It has no image until one has been made.
+pub data CrossCut { depth: Int, image: OffscreenCanvas? }
+
+pub fn paint_end(
+  canvas: HTMLCanvasElement,
+  log: RolledLog,
+  slice: CrossCut,
+  pieces: [Piece],
+  selected: Piece? = none,
+) {
+  pen = fresh_pen(canvas, end_span, end_span) else return
   pen.translate(end_span / 2.0, end_span / 2.0)
-  pen
+  paint_dial(pen, log.roll)
+  paint_trunk_behind(pen, log.bark, log.species, slice.depth)
+  if slice.image is some(image) { paint_slice(pen, image, log.roll) }
+  chalk.paint_tints(pen, pieces)
+  paint_knot_shadows(pen, log.branches)
+  chalk.paint_overhangs(pen, pieces, log.core)
+  paint_core(pen, log.core)
+  chalk.paint_outlines(pen, pieces, selected)
 }
 
 // A ring of ticks that rolls with the log, with a knob to take hold of.
-pub fn paint_dial(pen: Pen, roll: Int) {
+fn paint_dial(pen: Pen, roll: Int) {
   for degrees in 0..360 by 5 {
     outward = turn_of(degrees + roll)
     length = if degrees % 30 == 0 { 0.9 } else { 0.35 }
@@ -44,7 +72,7 @@ pub fn paint_dial(pen: Pen, roll: Int) {
 }
 
 // The part of the trunk that's farther off than `depth`, which shows wherever it bends outward.
-pub fn paint_trunk_behind(pen: Pen, bark: Bark, species: Species, depth: Int) {
+fn paint_trunk_behind(pen: Pen, bark: Bark, species: Species, depth: Int) {
   for far in reverse depth..log_length by 12 {
     light = 1.15 - 0.8 * F64(far - depth) / F64(log_length)
     wood = outline(bark, far)
@@ -53,7 +81,7 @@ pub fn paint_trunk_behind(pen: Pen, bark: Bark, species: Species, depth: Int) {
   }
 }
 
-pub fn paint_slice(pen: Pen, image: OffscreenCanvas, roll: Int) {
+fn paint_slice(pen: Pen, image: OffscreenCanvas, roll: Int) {
   pen.save()
   pen.rotate(F64(roll).to_radians())
   pen.draw_image(image, -slice_reach, -slice_reach, 2.0 * slice_reach, 2.0 * slice_reach)
@@ -61,7 +89,7 @@ pub fn paint_slice(pen: Pen, image: OffscreenCanvas, roll: Int) {
 }
 
 // The shadow of every knot in the log, however far along it is.
-pub fn paint_knot_shadows(pen: Pen, branches: [Branch]) {
+fn paint_knot_shadows(pen: Pen, branches: [Branch]) {
   for branch in branches {
     trace_cone(
       pen,
@@ -76,7 +104,7 @@ pub fn paint_knot_shadows(pen: Pen, branches: [Branch]) {
 }
 
 // A board that stays inside this line runs the whole length of the log.
-pub fn paint_core(pen: Pen, core: [Point]) {
+fn paint_core(pen: Pen, core: [Point]) {
   trace_polygon(pen, core)
   stroke(pen, "rgb(30 15 0 / 0.45)", 0.6, dash: 1.4)
   stroke(pen, chalk_white, 0.3, dash: 1.4)

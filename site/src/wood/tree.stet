@@ -44,8 +44,13 @@ pub fn Tree.rolled(self, degrees: Int) -> Trunk {
     Direction { x: whole(direction.x), y: whole(direction.y) }
   })
 
-  knots = @branches.map(branch => branch.turned(turn).knot())
+  knots = @rolled_branches(degrees).map(branch => branch.knot())
   Trunk { bark: Bark { directions, slices: @slices }, knots }
+}
+
+pub fn Tree.rolled_branches(self, degrees: Int) -> List<Branch> {
+  turn = turn_of(degrees)
+  @branches.map(branch => branch.turned(turn))
 }
 
 // The middle of the wood that runs the whole length. That's off center, since the log bends.
