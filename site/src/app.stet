@@ -17,7 +17,9 @@ import ./outfeed { Outfeed }
 import ./presses
 import ./rack { Rack }
 import ./rules/yard { Yard }
+import ./saves
 import ./screen
+import ./survey
 import ./tally { Tally }
 import ./till { Till }
 
@@ -25,12 +27,13 @@ import ./till { Till }
 claim before Yard.saw(_, _, _) { dialog.confirm returned true }
 claim never uses Yard.saw except [till.saw]
 
-// These three are all that write to the browser's storage.
-claim never uses Storage.set except [mill.save, mill.saw, mill.remember]
+// Only saves.stet writes to the browser's storage, and only as a log is changed, sawn or opened.
+claim never uses Storage.set except [saves.set_up, saves.saw, saves.remember]
+claim never uses Storage.set except [mill.save, mill.saw, mill.open]
 
 // Yard.new is only for the default that stands in while nothing is saved. Reading text makes a Yard
 // too, which this doesn't cover.
-claim never uses Yard.new except [mill.saved]
+claim never uses Yard.new except [saves.saved_yard]
 
 view Page() {
   <div
@@ -65,7 +68,7 @@ view PlanButtons() {
     <button class="ghost" disabled={not mill.can_redo} on.click={mill.go_forward()}>
       <Icon name={icons.redo_2}/><span>"Redo"</span>
     </button>
-    <button class="ghost" disabled={mill.pieces.is_empty()} on.click={edits.clear()}>
+    <button class="ghost" disabled={survey.pieces.is_empty()} on.click={edits.clear()}>
       <Icon name={icons.eraser}/><span>"Wipe off"</span>
     </button>
   </div>

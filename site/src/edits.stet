@@ -5,13 +5,14 @@ import ./rules/board { Board, Side, board_at, thinnest_to_split }
 import ./rules/fitting { Wish, nearest_place, resized, wish_around, wish_for }
 import ./rules/plan { Plan }
 import ./rules/yard { Setup }
+import ./survey
 import ./wood/point { whole }
 
 fn commit(plan: Plan) { mill.commit(Setup { ..mill.setup, plan }) }
 
 // Puts a new board as near to the heart as there's room.
 pub fn add(width: Int, height: Int) {
-  heart = mill.tree.heart(mill.roll)
+  heart = survey.tree.heart(mill.roll)
   add_near(wish_around(whole(heart.x), whole(heart.y), width, height))
 }
 
@@ -98,7 +99,7 @@ pub fn roll_by(degrees: Int) {
 }
 
 pub fn select_next() {
-  if not mill.pieces.is_empty() {
-    mill.select(((mill.selected else -1) + 1) % mill.pieces.size)
+  if not survey.pieces.is_empty() {
+    mill.select(((mill.selected else -1) + 1) % survey.pieces.size)
   }
 }

@@ -8,6 +8,7 @@ import ./mill
 import ./paint/log_end { RolledLog, paint_end }
 import ./screen
 import ./slices
+import ./survey
 import ./wood/point { Point }
 import ./wood/tree { core_outline, outline }
 
@@ -16,7 +17,7 @@ import ./wood/tree { core_outline, outline }
 const tap_pixels = 10.0
 const tap_milliseconds = 300.0
 
-live core = core_outline(mill.trunk.bark)
+live core = core_outline(survey.trunk.bark)
 
 // Where the end of the log is in the window, in pixels.
 data Frame { middle: Point, pixels_per_cm: F64 }
@@ -39,7 +40,7 @@ pub fn point_on_end(event: PointerEvent) -> Point { frame_now().point_under(even
 data Press { frame: Frame, time_stamp: F64 }
 
 fn grip_under(event: PointerEvent) -> Grip {
-  wood = outline(mill.trunk.bark, mill.depth)
+  wood = outline(survey.trunk.bark, mill.depth)
   slack = if event.touch { 3.0 } else { 1.5 }
   grip_at(point_on_end(event), mill.setup.plan, mill.selected, wood, slack)
 }
@@ -66,15 +67,15 @@ pub view EndView() {
 
     await next_draw()
     log = RolledLog {
-      species: mill.species,
+      species: survey.species,
       roll: mill.roll,
-      bark: mill.trunk.bark,
-      branches: mill.branches,
+      bark: survey.trunk.bark,
+      branches: survey.branches,
       core: @core,
     }
 
     canvas: HTMLCanvasElement = document.element("canvas#end")
-    paint_end(canvas, log, slices.looked_at, mill.pieces, selected: mill.selected_piece)
+    paint_end(canvas, log, slices.looked_at, survey.pieces, selected: mill.selected_piece)
   }
 
   fn press(event: PointerEvent) {
@@ -108,7 +109,7 @@ pub view EndView() {
       height="100"
       role="img"
       tabindex="-1"
-      aria-label="The end of the log, with {mill.pieces.size.with_noun("board", "boards")} on it"
+      aria-label="The end of the log, with {survey.pieces.size.with_noun("board", "boards")} on it"
       style.cursor={cursor_for(mill.drag?.grip else @hovered)}
       on.pointerdown={press(event)}
       on.pointermove={follow(event)}

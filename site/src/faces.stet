@@ -5,6 +5,7 @@ import ./mill
 import ./paint/frame_saw { Faces }
 import ./paint/pen { image_of }
 import ./rules/lumber { Piece }
+import ./survey
 import ./wood/pictures { Face, end_picture, face_picture }
 
 // These are in the order of the plan, and the later ones are missing until they're ready.
@@ -15,7 +16,7 @@ task picture_boards {
 
   @ready = []
   if not mill.is_sawn { return }
-  (grain, roll, pieces) = (mill.grain, mill.roll, mill.pieces)
+  (grain, roll, pieces) = (survey.grain, mill.roll, survey.pieces)
   for piece in pieces {
     top = await picture_face(piece, :top)
     right = await picture_face(piece, :right)
@@ -25,7 +26,7 @@ task picture_boards {
 
 // If the worker's script can't be loaded, the page does the work itself.
 pub fn picture_face(piece: Piece, face: Face) -> OffscreenCanvas {
-  (grain, roll) = (mill.grain, mill.roll)
+  (grain, roll) = (survey.grain, mill.roll)
   picture = await worker.run(() => face_picture(grain, roll, piece, face))
   image_of(picture else face_picture(grain, roll, piece, face))
 }

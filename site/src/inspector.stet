@@ -6,6 +6,7 @@ import ./edits
 import ./mill
 import ./rules/board { max_side, min_side }
 import ./rules/lumber { Piece }
+import ./survey
 import ./words { destination, misfit, verdict }
 
 // Whether the tools are in the window's upper half. On a phone, notices keep to the other one.
@@ -25,11 +26,11 @@ pub view Inspector() {
     if mill.selected is some(index) and mill.selected_piece is some(piece) {
       <Tools number={index + 1} piece={piece}/>
       <div role="status">
-        if destination(mill.takings.outcomes, index) is some(words) {
+        if destination(survey.takings.outcomes, index) is some(words) {
           <p class="destination">{words}</p>
         }
         <p>{verdict(piece)}</p>
-        for position, outcome in mill.takings.outcomes key position {
+        for position, outcome in survey.takings.outcomes key position {
           if misfit(outcome.order, piece) is some(words) { <p class="misfit">{words}</p> }
         }
       </div>

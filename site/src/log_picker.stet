@@ -4,6 +4,7 @@ import icons { Icon }
 import ./complaints
 import ./mill
 import ./rules/yard { LogNumber, last_number }
+import ./survey
 
 fn open(number: Int?) {
   if number is some(whole) and LogNumber.of(whole) is some(log) {
@@ -32,7 +33,7 @@ pub view LogPicker() {
     >
       <Icon name={icons.chevron_left}/>
     </button>
-    <span id="species">"{mill.species.label}, no."</span>
+    <span id="species">"{survey.species.label}, no."</span>
     <input
       id="log-number"
       aria-label="Log number"

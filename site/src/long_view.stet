@@ -7,25 +7,26 @@ import ./paint/solids
 import ./paint/xray
 import ./screen
 import ./slices
+import ./survey
 import ./wood/point { whole }
 
-live hoops = solids.hoops_from(mill.trunk.bark, 0)
+live hoops = solids.hoops_from(survey.trunk.bark, 0)
 
 fn paint(canvas: HTMLCanvasElement) {
   pen = camera.long_pen(canvas) else return
   xray.paint_ruler(pen)
   xray.paint_far_wall(pen, @hoops)
-  xray.paint_boards(pen, mill.pieces, mill.selected is not none)
-  xray.paint_branches(pen, mill.branches)
+  xray.paint_boards(pen, survey.pieces, mill.selected is not none)
+  xray.paint_branches(pen, survey.branches)
   xray.paint_near_wall(pen, @hoops)
   if slices.looked_at.image is some(image) {
-    pen.global_alpha = if mill.pieces.is_empty() { 0.95 } else { 0.4 }
+    pen.global_alpha = if survey.pieces.is_empty() { 0.95 } else { 0.4 }
     solids.drape_slice(pen, image, mill.roll, F64(mill.depth))
     pen.global_alpha = 1
   }
 
   if mill.selected_piece is some(piece) { xray.paint_pick(pen, piece) }
-  xray.paint_cursor(pen, solids.hoop_at(mill.trunk.bark, mill.depth))
+  xray.paint_cursor(pen, solids.hoop_at(survey.trunk.bark, mill.depth))
 }
 
 pub view LongView() {

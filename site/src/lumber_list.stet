@@ -2,11 +2,11 @@
 import browser
 import icons { Icon }
 import ./faces
-import ./mill
 import ./paint/laid_out { row_margin, row_span }
 import ./paint/pen { fresh_pen }
 import ./rules/lumber { Piece }
 import ./screen
+import ./survey
 import ./words { GradeBadge, NumberDisk, knot_words, money, name_of }
 
 pub view LumberList() {
@@ -21,7 +21,7 @@ pub view LumberList() {
       </button>
     </header>
     <ol>
-      for index, piece in mill.pieces key index {
+      for index, piece in survey.pieces key index {
         <LaidOut index={index} piece={piece} is_turned={@is_turned}/>
       }
     </ol>

@@ -2,7 +2,6 @@
 import browser
 import fields
 import extra/data_table { column }
-import ./mill
 import ./order_book { OrderBook }
 import ./paint/log_end { RolledLog, paint_end }
 import ./rules/lumber { Piece }
@@ -10,6 +9,7 @@ import ./rules/sharing { Orders }
 import ./rules/takings { takings_of }
 import ./screen
 import ./slices
+import ./survey
 import ./titled_dialog { TitledDialog }
 import ./wood/tree { core_outline }
 import ./words { BoardCell, GradeBadge, NumberDisk, OrderTag, Terms }
@@ -27,15 +27,15 @@ pub view OldSawyerButton(book: OrderBook) {
 
 view OldPlan(book: OrderBook) {
   live roll = book.old_sawyers_setup.roll
-  live trunk = mill.tree.rolled(@roll)
+  live trunk = survey.tree.rolled(@roll)
   live pieces = book.old_sawyers_setup.plan.boards.map(board => @trunk.cut(board))
 
   task repaint {
     restart on slices.butt, screen.size
 
     await next_draw()
-    (branches, core) = (mill.tree.rolled_branches(@roll), core_outline(@trunk.bark))
-    log = RolledLog { species: mill.species, roll: @roll, bark: @trunk.bark, branches, core }
+    (branches, core) = (survey.tree.rolled_branches(@roll), core_outline(@trunk.bark))
+    log = RolledLog { species: survey.species, roll: @roll, bark: @trunk.bark, branches, core }
     paint_end(document.element("canvas#old-end"), log, slices.butt, @pieces)
   }
 

@@ -1,13 +1,13 @@
 // The log's orders, and how each one stands. They add boards as the rack does.
 import ./board_source { BoardSource }
-import ./mill
 import ./rules/takings { Outcome }
+import ./survey
 import ./words { OrderTag, Terms, money, progress }
 
 pub view OrderList() {
   <section class="orders" aria-label="Orders">
     <h2>"Orders"</h2>
-    for position, outcome in mill.takings.outcomes key position {
+    for position, outcome in survey.takings.outcomes key position {
       <OrderCard position={position} outcome={outcome}/>
     }
   </section>

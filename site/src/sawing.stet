@@ -7,6 +7,7 @@ import ./paint/frame_saw
 import ./paint/pen { Pen, image_of }
 import ./paint/solids
 import ./screen
+import ./survey
 import ./wood/color { ramp, rgb }
 import ./wood/pictures { slice_picture }
 import ./wood/point { whole }
@@ -67,19 +68,19 @@ fn paint(canvas: HTMLCanvasElement) {
   frame_saw.paint_saw(pen, boards, F64(depth), @seconds)
   pen.global_alpha = 1
 
-  (wood, spread) = (rgb(mill.species.spring), widest_spread * ramp(through_at, done_at, @seconds))
+  (wood, spread) = (rgb(survey.species.spring), widest_spread * ramp(through_at, done_at, @seconds))
   for index in camera.far_to_near(boards, spread: spread) {
-    frame_saw.paint_sawn(pen, mill.pieces[index], faces.ready.get(index), wood, depth, spread)
+    frame_saw.paint_sawn(pen, survey.pieces[index], faces.ready.get(index), wood, depth, spread)
   }
 
   if 0 < depth < log_length {
-    frame_saw.paint_sawdust(pen, F64(depth), @seconds, rgb(mill.species.sap))
+    frame_saw.paint_sawdust(pen, F64(depth), @seconds, rgb(survey.species.sap))
   }
 }
 
 fn paint_uncut(pen: Pen, depth: Int) {
-  frame_saw.paint_uncut(pen, solids.hoops_from(mill.trunk.bark, depth), rgb(mill.species.bark))
-  cut_end = image_of(slice_picture(mill.grain, F64(depth), 150))
+  frame_saw.paint_uncut(pen, solids.hoops_from(survey.trunk.bark, depth), rgb(survey.species.bark))
+  cut_end = image_of(slice_picture(survey.grain, F64(depth), 150))
   solids.drape_slice(pen, cut_end, mill.roll, F64(depth))
 }
 

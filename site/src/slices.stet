@@ -4,6 +4,7 @@ import worker
 import ./mill
 import ./paint/log_end { CrossCut }
 import ./paint/pen { image_of }
+import ./survey
 import ./wood/pictures { slice_picture }
 
 live at_butt = picture_at(0)
@@ -26,7 +27,7 @@ helper picture_at(depth: Int, is_wanted: Bool = true) {
     run while is_wanted
     restart on mill.number, depth
 
-    (grain, z) = (mill.grain, F64(depth) + 0.5)
+    (grain, z) = (survey.grain, F64(depth) + 0.5)
     @image = image_of(slice_picture(grain, z, 200))
     await sleep(120ms)
     sharp = await worker.run(() => slice_picture(grain, z, 1100)) else return

@@ -1,11 +1,11 @@
 // The sawyer's rank, and how far off the next one is. It's shown by the total, before and after
 // sawing.
-import ./mill
 import ./rules/ranks { Rank }
+import ./survey
 import ./words { next_goal }
 
 pub view Standing() {
-  rank = mill.takings.rank()
+  rank = survey.takings.rank()
 
   <div class="standing">
     <p>
@@ -15,6 +15,6 @@ pub view Standing() {
         <span>{"★".repeat(Int(Rank.master) - Int(rank))}</span>
       </span>
     </p>
-    <small>{next_goal(mill.takings)}</small>
+    <small>{next_goal(survey.takings)}</small>
   </div>
 }

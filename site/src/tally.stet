@@ -5,6 +5,7 @@ import ./mill
 import ./rules/bark { mm_per_cm }
 import ./rules/grades { Grade }
 import ./rules/lumber { Piece }
+import ./survey
 import ./wood/shape { log_length }
 import ./words { BoardCell, GradeBadge, NumberDisk, money, name_of }
 
@@ -12,8 +13,8 @@ import ./words { BoardCell, GradeBadge, NumberDisk, money, name_of }
 data Line { number: Int, length: Int, grade: Int, dollars: Int }
 Line is fields.Fields
 
-live lines = List.filled_by(mill.pieces.size, index => {
-  piece = mill.pieces[index]
+live lines = List.filled_by(survey.pieces.size, index => {
+  piece = survey.pieces[index]
   Line {
     number: index + 1,
     length: piece.run.length(),
@@ -40,9 +41,9 @@ pub view Tally() {
     empty="No boards yet. Drag one from the rack onto the log, or draw your own on the wood."
   >
     view cell(line, field) {
-      piece = mill.pieces.get(line.number - 1) else return
+      piece = survey.pieces.get(line.number - 1) else return
       match field {
-        "number" => <BoardCell outcomes={mill.takings.outcomes} board={line.number - 1}>
+        "number" => <BoardCell outcomes={survey.takings.outcomes} board={line.number - 1}>
           <BoardButton number={line.number} piece={piece}/>
         </BoardCell>
         "length" => <span class="usable"><RunBar piece={piece}/>"{line.length} cm"</span>

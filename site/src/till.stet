@@ -4,13 +4,14 @@ import widgets/toasts
 import ./mill
 import ./sawing
 import ./standing { Standing }
+import ./survey
 import ./words { money }
 
 pub view Till() {
   <footer class="till">
-    <strong id="total">{money(mill.dollars)}</strong>
+    <strong id="total">{money(survey.dollars)}</strong>
     <Standing/>
-    <button class="primary" disabled={mill.pieces.is_empty()} on.click={await saw()}>
+    <button class="primary" disabled={survey.pieces.is_empty()} on.click={await saw()}>
       "Saw the log"
     </button>
   </footer>
@@ -19,11 +20,11 @@ pub view Till() {
 // Another tab may change the log, or saw it, while the question is open.
 fn saw() {
   (log, shown) = (mill.number, mill.setup)
-  boards = mill.pieces.size.with_noun("board", "boards")
-  bonuses = mill.takings.bonuses()
+  boards = survey.pieces.size.with_noun("board", "boards")
+  bonuses = survey.takings.bonuses()
   with_bonuses = if bonuses > 0 { ", including {money(bonuses)} in bonuses" } else { "" }
   detail =
-    "You get one try. It will be cut into {boards}, worth {money(mill.dollars)}{with_bonuses}."
+    "You get one try. It will be cut into {boards}, worth {money(survey.dollars)}{with_bonuses}."
   is_agreed =
     await dialog.confirm("Saw log {log}?", detail: detail, accept: "Saw it", decline: "Not yet")
   if not is_agreed { return }
