@@ -7,6 +7,7 @@ import widgets/tooltips
 import ./edits
 import ./end_view { EndView }
 import ./help { HelpButton }
+import ./history
 import ./inspector { Inspector }
 import ./keys
 import ./log_picker { LogPicker }
@@ -29,7 +30,7 @@ claim never uses Yard.saw except [till.saw]
 
 // Only saves.stet writes to the browser's storage, and only as a log is changed, sawn or opened.
 claim never uses Storage.set except [saves.set_up, saves.saw, saves.remember]
-claim never uses Storage.set except [mill.save, mill.saw, mill.open]
+claim never uses Storage.set except [history.save, mill.saw, mill.open]
 
 // Yard.new is only for the default that stands in while nothing is saved. Reading text makes a Yard
 // too, which this doesn't cover.
@@ -62,10 +63,10 @@ view Page() {
 // On a sawn log these are hidden but keep their room, so that the log picker holds still.
 view PlanButtons() {
   <div class="plan-buttons" class.unseen={mill.is_sawn}>
-    <button class="ghost" disabled={not mill.can_undo} on.click={mill.go_back()}>
+    <button class="ghost" disabled={not history.can_undo} on.click={history.go_back()}>
       <Icon name={icons.undo_2}/><span>"Undo"</span>
     </button>
-    <button class="ghost" disabled={not mill.can_redo} on.click={mill.go_forward()}>
+    <button class="ghost" disabled={not history.can_redo} on.click={history.go_forward()}>
       <Icon name={icons.redo_2}/><span>"Redo"</span>
     </button>
     <button class="ghost" disabled={survey.pieces.is_empty()} on.click={edits.clear()}>

@@ -1,5 +1,6 @@
 // A button that adds a board of one size, when it's clicked or dragged onto the log. The rack and
 // the orders are made of these.
+import ./drags
 import ./edits
 import ./end_view { point_on_end }
 import ./inspector { enter_typed_size }
@@ -13,23 +14,23 @@ pub view BoardSource(width: Int, height: Int, children: view(), ...button) {
     @was_dragged = false
     if event.button != 0 { return }
     enter_typed_size()
-    mill.begin_drag(:carrying(width, height), event.id, point_on_end(event))
+    drags.begin(:carrying(width, height), event.id, point_on_end(event))
   }
 
   fn follow(event: PointerEvent) {
-    mill.drag_to(event.id, point_on_end(event))
+    drags.move_to(event.id, point_on_end(event))
     is_outside = not (0.0 <= event.x <= event.width and 0.0 <= event.y <= event.height)
     if is_outside { @was_dragged = true }
   }
 
   <button
     class="plain board-source"
-    disabled={mill.setup.plan.is_full() and mill.drag is none}
+    disabled={mill.setup.plan.is_full() and drags.hold is none}
     on.pointerdown={press(event)}
     on.pointermove={follow(event)}
-    on.pointerup={mill.end_drag(event.id)}
-    on.pointercancel={mill.cancel_drag()}
-    on.lostpointercapture={mill.lose_pointer(event.id)}
+    on.pointerup={if drags.hold?.pointer == event.id { drags.finish() }}
+    on.pointercancel={drags.cancel()}
+    on.lostpointercapture={if drags.hold?.pointer == event.id { drags.cancel() }}
     on.click={if event.click_count == 0 or not @was_dragged { edits.add(width, height) }}
     ...
   >

@@ -1,6 +1,10 @@
-// The changes that buttons and keys make to the plan. Each one says so if it can't be made.
+// The changes that buttons and keys make to the plan and the roll. Each one says so if it can't be
+// made.
 import ./complaints
+import ./drags
+import ./history
 import ./mill
+import ./pick
 import ./rules/board { Board, Side, board_at, thinnest_to_split }
 import ./rules/fitting { Wish, nearest_place, resized, wish_around, wish_for }
 import ./rules/plan { Plan }
@@ -8,7 +12,7 @@ import ./rules/yard { Setup }
 import ./survey
 import ./wood/point { whole }
 
-fn commit(plan: Plan) { mill.commit(Setup { ..mill.setup, plan }) }
+fn change_plan(plan: Plan) { history.commit(Setup { ..mill.setup, plan }) }
 
 // Puts a new board as near to the heart as there's room.
 pub fn add(width: Int, height: Int) {
@@ -19,8 +23,8 @@ pub fn add(width: Int, height: Int) {
 fn add_near(wish: Wish) {
   var plan = copy mill.setup.plan
   if nearest_place(plan, wish) is some(board) and plan.add(board) {
-    commit(plan)
-    mill.select(plan.boards.size - 1)
+    change_plan(plan)
+    pick.set(plan.boards.size - 1)
   } else if plan.is_full() {
     complaints.saw_is_full()
   } else {
@@ -29,17 +33,17 @@ fn add_near(wish: Wish) {
 }
 
 pub fn duplicate() {
-  if mill.selected_piece is some(piece) { add_near(wish_for(piece.board)) }
+  if pick.piece is some(piece) { add_near(wish_for(piece.board)) }
 }
 
 pub fn split() {
-  index = mill.selected else return
-  board = mill.selected_piece?.board else return
+  index = pick.index else return
+  board = pick.piece?.board else return
   var plan = copy mill.setup.plan
   if plan.split(index) {
     // A drag that's still under way gets a step of its own, so that Undo takes back just the split.
-    mill.commit(mill.setup)
-    commit(plan)
+    drags.finish()
+    change_plan(plan)
   } else if board.halves() is none {
     complaints.show(
       "Board {index + 1} is too thin to split. It has to be at least {thinnest_to_split} cm thick."
@@ -50,25 +54,25 @@ pub fn split() {
 }
 
 pub fn remove() {
-  index = mill.selected else return
+  index = pick.index else return
   var plan = copy mill.setup.plan
   plan.remove(index)
-  commit(plan)
-  mill.select(none)
+  change_plan(plan)
+  pick.set(none)
 }
 
 pub fn clear() {
-  commit(Plan())
-  mill.select(none)
+  change_plan(Plan())
+  pick.set(none)
 }
 
 pub fn nudge(across: Int, down: Int) {
-  board = mill.selected_piece?.board else return
+  board = pick.piece?.board else return
   put_in_place(board_at(board.left + across, board.top + down, board.width, board.height), "move")
 }
 
 pub fn resize(width: Int, height: Int) {
-  index = mill.selected else return
+  index = pick.index else return
   if Side.of(width) is none or Side.of(height) is none {
     complaints.not_a_side()
   } else {
@@ -78,28 +82,22 @@ pub fn resize(width: Int, height: Int) {
 
 // Stands a flat board on its edge, or lays it down again.
 pub fn turn() {
-  board = mill.selected_piece?.board else return
+  board = pick.piece?.board else return
   (x, y) = (board.left + board.width / 2, board.top + board.height / 2)
   wish = wish_around(x, y, board.height, board.width)
-  put_in_place(nearest_place(mill.setup.plan, wish, in_place_of: mill.selected), "turn")
+  put_in_place(nearest_place(mill.setup.plan, wish, in_place_of: pick.index), "turn")
 }
 
 fn put_in_place(found: Board?, attempt: Str) {
-  index = mill.selected else return
+  index = pick.index else return
   var plan = copy mill.setup.plan
   if found is some(board) and plan.replace(index, board) {
-    commit(plan)
+    change_plan(plan)
   } else {
     complaints.show("Board {index + 1} has no room to {attempt}.")
   }
 }
 
 pub fn roll_by(degrees: Int) {
-  mill.commit(Setup { ..mill.setup, roll: (mill.roll + degrees).floor_mod(360) })
-}
-
-pub fn select_next() {
-  if not survey.pieces.is_empty() {
-    mill.select(((mill.selected else -1) + 1) % survey.pieces.size)
-  }
+  history.commit(Setup { ..mill.setup, roll: (mill.roll + degrees).floor_mod(360) })
 }

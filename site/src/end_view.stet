@@ -1,11 +1,13 @@
 // The end of the log, where the boards are chalked.
 import browser
 import ./complaints
+import ./drags
 import ./grips { Grip, grip_at }
 import ./inspector { enter_typed_size }
 import ./keys
 import ./mill
 import ./paint/log_end { RolledLog, paint_end }
+import ./pick
 import ./screen
 import ./slices
 import ./survey
@@ -42,7 +44,7 @@ data Press { frame: Frame, time_stamp: F64 }
 fn grip_under(event: PointerEvent) -> Grip {
   wood = outline(survey.trunk.bark, mill.depth)
   slack = if event.touch { 3.0 } else { 1.5 }
-  grip_at(point_on_end(event), mill.setup.plan, mill.selected, wood, slack)
+  grip_at(point_on_end(event), mill.setup.plan, pick.index, wood, slack)
 }
 
 fn cursor_for(grip: Grip) -> Literal {
@@ -63,7 +65,7 @@ pub view EndView() {
   var pressed: Press? = none
 
   task repaint {
-    restart on mill.setup, mill.selected, slices.looked_at, screen.size
+    restart on mill.setup, pick.index, slices.looked_at, screen.size
 
     await next_draw()
     log = RolledLog {
@@ -75,27 +77,26 @@ pub view EndView() {
     }
 
     canvas: HTMLCanvasElement = document.element("canvas#end")
-    paint_end(canvas, log, slices.looked_at, survey.pieces, selected: mill.selected_piece)
+    paint_end(canvas, log, slices.looked_at, survey.pieces, selected: pick.piece)
   }
 
   fn press(event: PointerEvent) {
     if event.button != 0 { return }
     enter_typed_size()
-    mill.begin_drag(grip_under(event), event.id, point_on_end(event))
-    if mill.drag?.pointer == event.id {
+    drags.begin(grip_under(event), event.id, point_on_end(event))
+    if drags.hold?.pointer == event.id {
       @pressed = Press { frame: frame_now(), time_stamp: event.time_stamp }
     }
   }
 
   fn follow(event: PointerEvent) {
-    if mill.drag is none { @hovered = grip_under(event) }
+    if drags.hold is none { @hovered = grip_under(event) }
     Press { frame, time_stamp } = @pressed else return
     may_be_tap = event.touch and event.time_stamp - time_stamp < tap_milliseconds
     slip = if may_be_tap { tap_pixels / frame.pixels_per_cm } else { 0.0 }
-    mill.drag_to(event.id, frame.point_under(event), slip)
+    drags.move_to(event.id, frame.point_under(event), slip)
 
-    // A board that's being drawn is picked as soon as it exists.
-    is_drawing_in_vain = mill.drag?.grip == :drawing and mill.selected is none
+    is_drawing_in_vain = drags.hold?.grip == :drawing and pick.index is none
     if is_drawing_in_vain and mill.setup.plan.is_full() { complaints.saw_is_full() }
   }
 
@@ -110,13 +111,13 @@ pub view EndView() {
       role="img"
       tabindex="-1"
       aria-label="The end of the log, with {survey.pieces.size.with_noun("board", "boards")} on it"
-      style.cursor={cursor_for(mill.drag?.grip else @hovered)}
+      style.cursor={cursor_for(drags.hold?.grip else @hovered)}
       on.pointerdown={press(event)}
       on.pointermove={follow(event)}
-      on.pointerup={mill.end_drag(event.id)}
+      on.pointerup={if drags.hold?.pointer == event.id { drags.finish() }}
       on.touchend={if has_page_moved() { event.prevent_default() }}
-      on.pointercancel={mill.cancel_drag()}
-      on.lostpointercapture={mill.lose_pointer(event.id)}
+      on.pointercancel={drags.cancel()}
+      on.lostpointercapture={if drags.hold?.pointer == event.id { drags.cancel() }}
     ></canvas>
     <div class="slider" on.keydown={keys.keep_arrows(event)}>
       <label for="roll">"Roll"</label>
@@ -128,9 +129,9 @@ pub view EndView() {
         min="0"
         max="359"
         value={mill.roll}
-        on.input={mill.preview_roll(value)}
-        on.change={mill.commit(mill.setup)}
-        on.pointercancel={mill.cancel_drag()}
+        on.input={drags.slide_roll_to(value)}
+        on.change={drags.finish()}
+        on.pointercancel={drags.cancel()}
       />
       <output>"{mill.roll}°"</output>
     </div>

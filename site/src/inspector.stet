@@ -2,8 +2,9 @@
 import browser
 import icons { Icon }
 import ./complaints
+import ./drags
 import ./edits
-import ./mill
+import ./pick
 import ./rules/board { max_side, min_side }
 import ./rules/lumber { Piece }
 import ./survey
@@ -23,7 +24,7 @@ pub view Inspector() {
   }
 
   <section class="inspector" aria-label="The board that's picked" tabindex="-1">
-    if mill.selected is some(index) and mill.selected_piece is some(piece) {
+    if pick.index is some(index) and pick.piece is some(piece) {
       <Tools number={index + 1} piece={piece}/>
       <div role="status">
         if destination(survey.takings.outcomes, index) is some(words) {
@@ -88,7 +89,7 @@ view SideField(dimension: Dimension, size: Int) {
 }
 
 fn enter(dimension: Dimension, text: Str) {
-  board = mill.selected_piece?.board else return
+  board = pick.piece?.board else return
   match (dimension, text.to_int()) {
     (:width, some(width)) => edits.resize(width, board.height)
     (:height, some(height)) => edits.resize(board.width, height)
@@ -103,7 +104,7 @@ pub fn is_typing() -> Bool { focused_field() is not none }
 // A press that puts the board down removes its fields before they can report a change. So whatever
 // begins a drag calls this first.
 pub fn enter_typed_size() {
-  if mill.is_dragging { return }
+  if drags.is_under_way { return }
   field = focused_field() else return
   if Dimension.from_name(field.name) is some(dimension) { enter(dimension, field.value) }
 }

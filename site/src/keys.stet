@@ -1,7 +1,10 @@
 // The keyboard. One list of commands feeds both the keys and the help.
 import widgets/shortcuts { Command }
+import ./drags
 import ./edits
+import ./history
 import ./mill
+import ./pick
 
 pub type Key =
   | nudge(across: Int, down: Int)
@@ -42,7 +45,7 @@ var listener = shortcuts.Listener()
 
 // With no board picked, the arrows are left to scroll the page.
 live usable = commands.filter(command => {
-  mill.selected is not none or command.id is not (:nudge(_, _) | :grow(_, _))
+  pick.index is not none or command.id is not (:nudge(_, _) | :grow(_, _))
 })
 
 pub fn press(event: KeyEvent) {
@@ -50,13 +53,13 @@ pub fn press(event: KeyEvent) {
   key = @listener.press(event, @usable) else return
 
   // A key in the middle of a drag only calls the drag off.
-  if mill.is_dragging { mill.cancel_drag() } else { run(key) }
+  if drags.is_under_way { drags.cancel() } else { run(key) }
 }
 
 fn run(key: Key) {
   match key {
     :nudge(across, down) => edits.nudge(across, down)
-    :grow(across, down) => if mill.selected_piece?.board is some(board) {
+    :grow(across, down) => if pick.piece?.board is some(board) {
       edits.resize(board.width + across, board.height + down)
     }
     :roll(degrees) => edits.roll_by(degrees)
@@ -64,10 +67,10 @@ fn run(key: Key) {
     :split => edits.split()
     :duplicate => edits.duplicate()
     :remove => edits.remove()
-    :next => edits.select_next()
-    :let_go => mill.select(none)
-    :undo => mill.go_back()
-    :redo => mill.go_forward()
+    :next => pick.next()
+    :let_go => pick.set(none)
+    :undo => history.go_back()
+    :redo => history.go_forward()
   }
 }
 

@@ -5,6 +5,7 @@ import ./mill
 import ./paint/camera
 import ./paint/solids
 import ./paint/xray
+import ./pick
 import ./screen
 import ./slices
 import ./survey
@@ -16,7 +17,7 @@ fn paint(canvas: HTMLCanvasElement) {
   pen = camera.long_pen(canvas) else return
   xray.paint_ruler(pen)
   xray.paint_far_wall(pen, @hoops)
-  xray.paint_boards(pen, survey.pieces, mill.selected is not none)
+  xray.paint_boards(pen, survey.pieces, pick.index is not none)
   xray.paint_branches(pen, survey.branches)
   xray.paint_near_wall(pen, @hoops)
   if slices.looked_at.image is some(image) {
@@ -25,7 +26,7 @@ fn paint(canvas: HTMLCanvasElement) {
     pen.global_alpha = 1
   }
 
-  if mill.selected_piece is some(piece) { xray.paint_pick(pen, piece) }
+  if pick.piece is some(piece) { xray.paint_pick(pen, piece) }
   xray.paint_cursor(pen, solids.hoop_at(survey.trunk.bark, mill.depth))
 }
 
@@ -33,7 +34,7 @@ pub view LongView() {
   var is_held = false
 
   task repaint {
-    restart on mill.setup, mill.selected, slices.looked_at, screen.size
+    restart on mill.setup, pick.index, slices.looked_at, screen.size
 
     await next_draw()
     paint(document.element("canvas#long"))

@@ -1,7 +1,7 @@
 // The list of boards, with what each would be once it's sawn.
 import fields
 import extra/data_table { column }
-import ./mill
+import ./pick
 import ./rules/bark { mm_per_cm }
 import ./rules/grades { Grade }
 import ./rules/lumber { Piece }
@@ -58,8 +58,8 @@ view BoardButton(number: Int, piece: Piece) {
   <button
     class="plain row-link"
     aria-label="Board {number}, {name_of(piece)}"
-    aria-current={mill.selected == number - 1}
-    on.click={mill.select(number - 1)}
+    aria-current={pick.index == number - 1}
+    on.click={pick.set(number - 1)}
   >
     <NumberDisk number={number}/>
     {name_of(piece)}
