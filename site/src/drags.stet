@@ -1,13 +1,11 @@
 // The drag that's under way. There's at most one, and a `draft` is what it would save if it ended.
+// presses.stet decides when a pointer's drag begins, moves and ends.
 import ./grips { Grip }
 import ./history
 import ./mill
 import ./pick
 import ./rules/yard { Degrees, Setup }
 import ./wood/point { Point }
-
-// A press is only a click until the pointer has gone this many centimeters.
-const click_slack = 0.7
 
 // What a pointer took hold of, and where on the end of the log it was then.
 pub data Hold { grip: Grip, pointer: Int, from: Point }
@@ -30,6 +28,8 @@ pub live draft: Setup? = match @drag {
   :idle | :pressed(_) => none
 }
 
+pub live has_moved = @drag is :moved(_, _)
+
 // A slider that's back where it started has nothing to call off.
 pub live is_under_way = match @drag {
   :idle => false
@@ -48,11 +48,8 @@ pub fn begin(grip: Grip, pointer: Int, from: Point) {
   }
 }
 
-// `slip` is how far the pointer may have gone by accident, in centimeters.
-pub fn move_to(pointer: Int, to: Point, slip: F64 = 0.0) {
+pub fn move_to(to: Point) {
   held = @hold else return
-  is_click = @drag is :pressed(_) and (to - held.from).length() < max(click_slack, slip)
-  if held.pointer != pointer or is_click { return }
   changed = held.grip.dragged(mill.saved_setup, held.from, to)
 
   // A new board is picked as soon as it exists.

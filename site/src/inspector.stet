@@ -2,7 +2,6 @@
 import browser
 import icons { Icon }
 import ./complaints
-import ./drags
 import ./edits
 import ./pick
 import ./rules/board { max_side, min_side }
@@ -101,10 +100,8 @@ fn focused_field() -> HTMLInputElement? { document.query_selector(".inspector in
 
 pub fn is_typing() -> Bool { focused_field() is not none }
 
-// A press that puts the board down removes its fields before they can report a change. So whatever
-// begins a drag calls this first.
+// Enters what's in the field now, for a press that can't wait for its change (see presses.stet).
 pub fn enter_typed_size() {
-  if drags.is_under_way { return }
   field = focused_field() else return
   if Dimension.from_name(field.name) is some(dimension) { enter(dimension, field.value) }
 }

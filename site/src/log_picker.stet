@@ -14,8 +14,7 @@ fn open(number: Int?) {
   }
 }
 
-// A field reports a change only once it loses the focus. That's too late for the press that takes
-// it, and a finger's drag never does.
+// Enters what's in the field now, for a press that can't wait for its change (see presses.stet).
 pub fn enter_typed_number() {
   field = document.query_selector("input#log-number:focus") else return
   if field.value == "{mill.number}" { return }

@@ -64,6 +64,7 @@ pub view LongView() {
     ></canvas>
     <div class="slider" on.keydown={keys.keep_arrows(event)}>
       <label for="depth">"Look inside"</label>
+      // The key replaces the slider for each log, which ends a drag that began on another.
       <input
         key={mill.number}
         id="depth"
