@@ -1,5 +1,6 @@
 import test_tabs { BrowserTab, css, open_blank_tab, open_tab, wait }
-import ./sawyer { full_plan, open_with, plan_to_split, roll_to_order, saved_boards, saw_it }
+import ./testing/hands { Hand, spot_in, spot_on_end }
+import ./testing/sawyer { full_plan, open_with, plan_to_split, roll_to_order, saved_boards, saw_it }
 
 with test_tabs
 
@@ -75,9 +76,7 @@ test "a phone's first screen has the orders, the end, the picked board's tools a
 test "on a phone, a tap splits a board, with everything on the first screen before and after" {
   set_time_limit(120s)
   tab = open_with(plan_to_split, roll: roll_to_order, is_phone: true)
-  end = tab.bounding_box(css("#end"))
-  tab.finger_down(css("#end"), end.width * 0.48, end.height * 0.48)
-  tab.finger_up()
+  Hand.finger.tap(tab, spot_on_end(tab, -2.0, -2.0), slip: (0.0, 0.0))
   expect_all_on_first_screen(tab)
   tab.tap("Split")
   expect_all_on_first_screen(tab)
@@ -98,8 +97,8 @@ test "on a phone, a finger can drag an order onto the log, and the end holds sti
   set_time_limit(120s)
   tab = open_with([], is_phone: true)
   end = tab.bounding_box(css("#end"))
-  tab.finger_down(css(".orders button:last-of-type"), 100.0, 10.0)
-  tab.finger_move(css("#end"), end.width / 2.0, end.height / 2.0)
+  order = spot_in(tab, css(".orders button:last-of-type"))
+  Hand.finger.hold(tab, order, spot_on_end(tab, 0.0, 0.0))
   expect tab.count(css(".orders .filled")) == 1 and tab.bounding_box(css("#end")) == end
   tab.finger_up()
   expect saved_boards(tab) == [(-9, -6, 19, 12)]

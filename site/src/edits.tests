@@ -1,33 +1,36 @@
 import test_tabs { BrowserTab, css }
-import ./sawyer {
+import ./testing/hands { Hand, spot_on_end }
+import ./testing/sawyer {
   full_plan, open_with, plan_to_order, plan_to_split, roll_to_order, saved_boards, saved_setup,
 }
 
 with test_tabs
 
 // Each board's length, grade and price, and then the total.
-fn figures(tab: BrowserTab) -> List<Text> { tab.texts(css(".tally td:not(:first-child), #total")) }
+fn tally_and_total(tab: BrowserTab) -> List<Text> {
+  tab.texts(css(".tally td:not(:first-child), #total"))
+}
 
 test "Split gives a board on edge a left and a right half, and both are there after a reload" {
   set_time_limit(120s)
   tab = open_with([(9, -16, 9, 25)])
-  expect figures(tab) == ["400 cm", "Select", "$81", "$81"]
+  expect tally_and_total(tab) == ["400 cm", "Select", "$81", "$81"]
   tab.click("Board 1, Beam 9 × 25")
   tab.click("Split")
   halves: List<Text> = ["400 cm", "Select", "$56", "400 cm", "Clear", "$80", "$136"]
-  expect figures(tab) == halves and tab.texts(css(".tools h2")) == ["Board 1"]
+  expect tally_and_total(tab) == halves and tab.texts(css(".tools h2")) == ["Board 1"]
   expect tab.value("Width") == "4" and tab.value("Height") == "25"
   tab.reload()
-  expect figures(tab) == halves and saved_boards(tab) == [(9, -16, 4, 25), (14, -16, 4, 25)]
+  expect tally_and_total(tab) == halves and saved_boards(tab) == [(9, -16, 4, 25), (14, -16, 4, 25)]
 }
 
 test "S gives a flat board an upper and a lower half, each with its own length and grade" {
   set_time_limit(120s)
   tab = open_with([(-10, -28, 20, 9)])
-  expect figures(tab) == ["293 cm", "Common", "$39", "$39"]
+  expect tally_and_total(tab) == ["293 cm", "Common", "$39", "$39"]
   for key in ["n", "s"] { tab.press(key) }
   expect saved_boards(tab) == [(-10, -28, 20, 4), (-10, -23, 20, 4)]
-  expect figures(tab) == ["293 cm", "Common", "$12", "394 cm", "Rustic", "$7", "$19"]
+  expect tally_and_total(tab) == ["293 cm", "Common", "$12", "394 cm", "Rustic", "$7", "$19"]
 }
 
 test "a split can fill an order, leaves the roll and the other boards, and is one step to undo" {
@@ -99,9 +102,7 @@ test "if a finger is still rolling the log when Split is clicked, Undo takes bac
   set_time_limit(120s)
   tab = open_with([(9, -16, 9, 25)], is_phone: true)
   tab.press("n")
-  side = tab.bounding_box(css("#end")).width
-  tab.finger_down(css("#end"), side * 0.5, side * 0.02)
-  tab.finger_move(css("#end"), side * 0.98, side * 0.5)
+  Hand.finger.hold(tab, spot_on_end(tab, 0.0, -48.0), spot_on_end(tab, 48.0, 0.0))
   tab.click("Split")
   tab.finger_up()
   expect saved_boards(tab).size == 2 and saved_setup(tab).roll == 90

@@ -1,5 +1,6 @@
-import test_tabs { BrowserTab, TestColor, css, open_blank_tab, open_tab, wait }
-import ./sawyer { drag_on_end, full_plan, open_with, saved_boards, saved_job, saved_setup, saw_it }
+import test_tabs { TestColor, css, open_blank_tab, open_tab, wait }
+import ./testing/hands { Hand, color_on_end, drag_on_end, spot_on_end }
+import ./testing/sawyer { full_plan, open_with, saved_boards, saved_job, saved_setup, saw_it }
 import ./wood/tree { Tree }
 
 with test_tabs
@@ -47,33 +48,30 @@ test "a second finger doesn't take over a drag, and a touch that's canceled leav
   tab = open_blank_tab()
   tab.add_touch_screen()
   tab.visit("/")
-  (end, cm) = (css("#end"), tab.bounding_box(css("#end")).width / 100.0)
-  tab.finger_down(end, 40.0 * cm, 50.0 * cm)
-  tab.finger_move(end, 60.0 * cm, 54.0 * cm)
-  tab.finger_down(end, 50.0 * cm, 30.0 * cm, finger: 2)
-  tab.finger_move(end, 60.0 * cm, 40.0 * cm, finger: 2)
-  tab.finger_up(finger: 2)
-  tab.finger_up()
+  hand = Hand.finger
+  hand.hold(tab, spot_on_end(tab, -10.0, 0.0), spot_on_end(tab, 10.0, 4.0))
+  hand.press(tab, spot_on_end(tab, 0.0, -20.0), finger: 2)
+  hand.move_to(tab, spot_on_end(tab, 10.0, -10.0), finger: 2)
+  hand.lift(tab, finger: 2)
+  hand.lift(tab)
   expect saved_boards(tab) == [(-10, 0, 20, 4)]
-  tab.finger_down(end, 40.0 * cm, 60.0 * cm)
-  tab.finger_move(end, 60.0 * cm, 70.0 * cm)
+  hand.hold(tab, spot_on_end(tab, -10.0, 10.0), spot_on_end(tab, 10.0, 20.0))
   tab.cancel_touch()
-  expect tab.attribute(end, "aria-label") == "The end of the log, with 1 board on it"
+  expect tab.attribute(css("#end"), "aria-label") == "The end of the log, with 1 board on it"
 }
 
 // At the butt, the first log has wood 38 cm below the middle. At 2 m it has bent up and away.
 test "looking inside shows the slice at that depth, and rolling turns it" {
   set_time_limit(120s)
   tab = open_tab("/")
-  cm = tab.bounding_box(css("#end")).width / 100.0
   wait(1s)
-  expect tab.color_at(css("#end"), 50.0 * cm, 88.0 * cm).r > 200
-  expect tab.color_at(css("#end"), 50.0 * cm, 9.0 * cm).r < 150
+  expect color_on_end(tab, 0.0, 38.0).r > 200
+  expect color_on_end(tab, 0.0, -41.0).r < 150
   tab.type("Roll", "180")
-  expect tab.color_at(css("#end"), 50.0 * cm, 12.0 * cm).r > 200
+  expect color_on_end(tab, 0.0, -38.0).r > 200
   tab.type("Look inside", "200")
   wait(1s)
-  expect tab.color_at(css("#end"), 50.0 * cm, 12.0 * cm).r < 150
+  expect color_on_end(tab, 0.0, -38.0).r < 150
 }
 
 // A Rustic board is purple, which has more blue than green, and the wood has more green than blue.
@@ -81,7 +79,6 @@ test "a board is painted just where it is, in its grade's color" {
   set_time_limit(120s)
   tab = open_tab("/")
   drag_on_end(tab, (-14.0, -16.0), (8.0, 2.0))
-  cm = tab.bounding_box(css("#end")).width / 100.0
   for (x, y, is_board) in [
     (-13.2, -13.0, true),
     (-14.8, -13.0, false),
@@ -92,7 +89,7 @@ test "a board is painted just where it is, in its grade's color" {
     (-3.0, 1.2, true),
     (-3.0, 2.8, false),
   ] {
-    color = tab.color_at(css("#end"), (x + 50.0) * cm, (y + 50.0) * cm)
+    color = color_on_end(tab, x, y)
     expect (color.b > color.g) == is_board
   }
 }
@@ -101,11 +98,10 @@ test "a board is painted just where it is, in its grade's color" {
 test "a quarter roll turns the picture of the butt and the knots' shadows clockwise" {
   set_time_limit(120s)
   tab = open_tab("/")
-  cm = tab.bounding_box(css("#end")).width / 100.0
   tab.type("Roll", "90")
   wait(1s)
   reds = [(26.0, -28.0), (-26.0, 28.0), (18.0, 2.5), (-18.0, -2.5)].map(((x, y)) => {
-    tab.color_at(css("#end"), (x + 50.0) * cm, (y + 50.0) * cm).r
+    color_on_end(tab, x, y).r
   })
 
   expect reds.map(red => red > 160) == [true, false, false, true]
@@ -115,13 +111,9 @@ test "a quarter roll turns the picture of the butt and the knots' shadows clockw
 test "the dashed line follows the wood that runs the whole length of a rolled log" {
   set_time_limit(120s)
   tab = open_with([], number: 9997, roll: 125)
-  cm = tab.bounding_box(css("#end")).width / 100.0
   wait(1s)
   corners = core_outline(Tree(9997).rolled(125).bark)
-  chalked = corners.count(corner => {
-    tab.color_at(css("#end"), (corner.x + 50.0) * cm, (corner.y + 50.0) * cm).b > 190
-  })
-
+  chalked = corners.count(corner => color_on_end(tab, corner.x, corner.y).b > 190)
   expect chalked > corners.size / 3
 }
 
@@ -137,20 +129,10 @@ test "a touch on the Roll slider that's canceled leaves the log as it was, and i
   expect saved_job(tab).is_sawn
 }
 
-// Touches a place on the end, and lifts the finger after it has slipped by some pixels.
-fn tap_and_slip(tab: BrowserTab, at: (F64, F64), slip: (F64, F64), rest: Duration = 50ms) {
-  cm = tab.bounding_box(css("#end")).width / 100.0
-  (x, y) = ((at.0 + 50.0) * cm, (at.1 + 50.0) * cm)
-  tab.finger_down(css("#end"), x, y)
-  wait(rest)
-  tab.finger_move(css("#end"), x + slip.0, y + slip.1)
-  tab.finger_up()
-}
-
 test "on a phone, a tap that slips by three pixels picks a board without moving it" {
   set_time_limit(120s)
   tab = open_with([(-10, 0, 20, 4)], is_phone: true)
-  tap_and_slip(tab, (0.0, 2.0), (3.0, 0.0))
+  Hand.finger.tap(tab, spot_on_end(tab, 0.0, 2.0), slip: (3.0, 0.0))
   expect tab.is_visible("Board 1") and saved_boards(tab) == [(-10, 0, 20, 4)]
 }
 
@@ -160,16 +142,17 @@ test "on a phone, no tap changes the plan or the roll, but a small move that's s
   before = saved_setup(tab)
 
   // These are the board, its corner, the dial and the bare wood.
-  for at in [(0.0, 2.0), (10.0, 4.0), (0.0, -48.0), (0.0, -15.0)] {
+  for (x, y) in [(0.0, 2.0), (10.0, 4.0), (0.0, -48.0), (0.0, -15.0)] {
     for slip in [(4.0, 0.0), (0.0, -9.0), (-6.0, 6.0)] {
-      tap_and_slip(tab, at, slip)
+      Hand.finger.tap(tab, spot_on_end(tab, x, y), slip: slip)
       expect saved_setup(tab) == before
     }
   }
 
-  tap_and_slip(tab, (0.0, 2.0), (4.0, 0.0), rest: 400ms)
+  board = spot_on_end(tab, 0.0, 2.0)
+  Hand.finger.drag(tab, board, (board.0 + 4.0, board.1))
   expect saved_boards(tab) == [(-9, 0, 20, 4)]
-  tap_and_slip(tab, (0.0, 2.0), (0.0, 11.0))
+  Hand.finger.tap(tab, board, slip: (0.0, 11.0))
   expect saved_boards(tab) == [(-9, 3, 20, 4)]
 }
 
@@ -180,10 +163,9 @@ test "a label is on a plate of its grade's color, with nothing running through i
   tab = open_with(full_plan)
   tab.resize(1920, 1080)
   wait(1s)
-  cm = tab.bounding_box(css("#end")).width / 100.0
   for (x, y) in [(2.0, -21.0), (-1.0, -26.0)] {
     for step in -5..10 {
-      color = tab.color_at(css("#end"), (x + 0.5 * F64(step) + 50.0) * cm, (y + 51.1) * cm)
+      color = color_on_end(tab, x + 0.5 * F64(step), y + 1.1)
       expect color == TestColor { r: 0xf7, g: 0xdc, b: 0x5c, a: 255 }
     }
   }

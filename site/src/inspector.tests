@@ -1,7 +1,7 @@
 import test_tabs { BrowserTab, css, open_tab, wait }
-import ./sawyer {
-  Hand, chalk_four_boards, drag_on_end, middle_of, open_with, plan_to_order, plan_to_split,
-  roll_to_order, saved_boards,
+import ./testing/hands { Hand, drag_on_end, spot_in }
+import ./testing/sawyer {
+  chalk_four_boards, open_with, plan_to_order, plan_to_split, roll_to_order, saved_boards,
 }
 
 with test_tabs
@@ -176,7 +176,7 @@ test "three quick taps on Copy give three copies" {
   set_time_limit(120s)
   pause = each(300ms, 50ms)
   tab = pick_lone_rail(true)
-  spot = middle_of(tab, "Copy")
+  spot = spot_in(tab, "Copy")
   for _ in 0..3 {
     Hand.finger.tap(tab, spot)
     wait(pause)
@@ -217,7 +217,7 @@ test "quick presses on one spot of a tool do what as many presses of its key do,
     tab.press_in("Board 1, Plank 7 × 15", "enter")
     tab.scroll_by(css("html"), 0.0, tab.bounding_box(tool).y - seat.tools_at)
     wait(3s)
-    (row, spot) = (tab.bounding_box(css(".tools")), middle_of(tab, tool))
+    (row, spot) = (tab.bounding_box(css(".tools")), spot_in(tab, tool))
     for _ in 0..3 {
       seat.hand.tap(tab, spot)
       expect tab.bounding_box(css(".tools")) == row

@@ -1,5 +1,6 @@
 import test_tabs { open_tab, wait }
-import ./sawyer { drag_on_end, hold, open_with, saved_boards, saved_setup }
+import ./testing/hands { Hand, drag_on_end, spot_on_end }
+import ./testing/sawyer { open_with, saved_boards, saved_setup }
 
 with test_tabs
 
@@ -28,7 +29,7 @@ test "a key calls off a drag, and letting go afterward changes nothing" {
   tab = open_tab("/")
   drag_on_end(tab, (0.0, 0.0), (8.0, 4.0))
   for key in ["escape", "delete", "control+z"] {
-    hold(tab, (4.0, 2.0), (10.0, 10.0))
+    Hand.mouse.hold(tab, spot_on_end(tab, 4.0, 2.0), spot_on_end(tab, 10.0, 10.0))
     tab.press(key)
     tab.pointer_up()
     expect saved_boards(tab) == [(0, 0, 8, 4)]
@@ -54,7 +55,7 @@ test "each drag, roll and wipe is one step to undo and redo" {
 test "another tab's change calls off a drag, and can't be undone from this one" {
   (tab, other) = (open_tab("/"), open_tab("/"))
   drag_on_end(tab, (0.0, 0.0), (8.0, 4.0))
-  hold(tab, (4.0, 2.0), (10.0, 10.0))
+  Hand.mouse.hold(tab, spot_on_end(tab, 4.0, 2.0), spot_on_end(tab, 10.0, 10.0))
   wait(1s)
   other.click("Wipe off")
   wait(1s)

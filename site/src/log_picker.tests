@@ -1,8 +1,8 @@
 import test_tabs { css, open_tab, wait }
 import ./rules/yard { Yard }
-import ./sawyer {
-  Hand, middle_of, open_with, open_yard, plan_to_order, roll_to_order, saved_setup, saw_it,
-  setup_of,
+import ./testing/hands { Hand, spot_in }
+import ./testing/sawyer {
+  open_with, open_yard, plan_to_order, roll_to_order, saved_setup, saw_it, setup_of,
 }
 
 with test_tabs
@@ -40,7 +40,7 @@ test "two taps on one spot of Next log step on from a sawn log, and two on Previ
   tab = open_yard(yard, is_phone: true)
   tab.resize(width, height)
   for (button, reached) in [("Next log", "3"), ("Previous log", "1")] {
-    spot = middle_of(tab, button)
+    spot = spot_in(tab, button)
     for _ in 0..2 {
       Hand.finger.tap(tab, spot)
       wait(500ms)
@@ -76,7 +76,7 @@ test "in any window, the log's buttons hold still and keep the focus, whatever l
     tab.resize(width, height)
     boxes = tab.bounding_boxes(css(".log-picker button"))
     button = if tab.value("Log number") == "1" { "Next log" } else { "Previous log" }
-    spot = middle_of(tab, button)
+    spot = spot_in(tab, button)
     for step in 1..=4 {
       (if has_touch_screen { Hand.finger } else { Hand.mouse }).tap(tab, spot)
       wait(500ms)

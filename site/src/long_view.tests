@@ -1,5 +1,6 @@
 import test_tabs { BrowserTab, TestColor, css, open_tab }
-import ./sawyer { drag_on_end, full_plan, open_two_boards, open_with }
+import ./testing/hands { drag_on_end }
+import ./testing/sawyer { full_plan, open_two_boards, open_with }
 import ./wood/point { Point3 }
 import ./wood/tree { Tree }
 

@@ -1,5 +1,5 @@
 import test_tabs { BrowserTab, TestColor, css, open_tab, wait }
-import ./sawyer { chalk_four_boards, open_two_boards, open_with, saved_boards, saw_it }
+import ./testing/sawyer { chalk_four_boards, open_two_boards, open_with, saved_boards, saw_it }
 import ./wood/color { Color }
 import ./wood/grain { Grain }
 import ./wood/point { Point, Point3 }

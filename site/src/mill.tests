@@ -1,5 +1,6 @@
 import test_tabs { BrowserTab, css, open_blank_tab }
-import ./sawyer { open_with, plan_to_order, roll_to_order, saved_boards, saved_job, saw_it }
+import ./testing/hands { Hand, Spot, spot_in, spot_on_end }
+import ./testing/sawyer { open_with, plan_to_order, roll_to_order, saved_boards, saved_job, saw_it }
 
 with test_tabs
 
@@ -58,56 +59,53 @@ test "the page warns of a save that can't be read at all, and not of one that's 
   expect open_saved(text).is_visible(warning) == is_damaged
 }
 
-// A point on an element, as shares of its width and height.
-data Spot { selector: Text, across: F64 = 0.5, down: F64 = 0.5 }
+// Each kind of drag, and the element that it begins on.
+table Dragged | selector: Str {
+  board       | "#end"
+  dial        | "#end"
+  stock       | ".rack button:last-child"
+  slider      | "#roll"
+}
 
-fn Spot.pixels(self, tab: BrowserTab) -> (F64, F64) {
-  box = tab.bounding_box(css(@selector))
-  (@across * box.width, @down * box.height)
+fn Dragged.path(self, tab: BrowserTab) -> (Spot, Spot) {
+  start = css(@selector)
+  match self {
+    :board => (spot_on_end(tab, 0.0, 2.0), spot_on_end(tab, 0.0, 25.0))
+    :dial => (spot_on_end(tab, 0.0, -48.0), spot_on_end(tab, 48.0, 0.0))
+    :stock => (spot_in(tab, start), spot_on_end(tab, 0.0, -20.0))
+    :slider => (spot_in(tab, start, across: 0.3), spot_in(tab, start, across: 0.6))
+  }
 }
 
 // A mouse button that comes up behind a menu sends no pointerup, and only loses its capture.
 type Interruption = canceled_touch | unheard_release | key(Text)
 
-fn figures(tab: BrowserTab) -> List<Text> { tab.texts(css("output, .tally td, #total")) }
+fn sliders_and_tally(tab: BrowserTab) -> List<Text> { tab.texts(css("output, .tally td, #total")) }
 
 test "however a drag is cut short, the page goes back to what's saved" {
   set_time_limit(240s)
-  (from, to) = each(
-    (Spot { selector: "#end", down: 0.52 }, Spot { selector: "#end", down: 0.75 }),
-    (Spot { selector: "#end", down: 0.02 }, Spot { selector: "#end", across: 0.98 }),
-    (Spot { selector: ".rack button:last-child" }, Spot { selector: "#end", down: 0.3 }),
-    (Spot { selector: "#roll", across: 0.3 }, Spot { selector: "#roll", across: 0.6 }),
-  )
-
+  dragged = each(Dragged.all)
   interruption = each(Interruption.canceled_touch, :unheard_release, :key("escape"), :key("delete"))
 
   // The browser ends a slider's drag by itself then, as if the button had come up.
-  if from.selector == "#roll" and interruption == :unheard_release { return }
+  if dragged == :slider and interruption == :unheard_release { return }
   tab = open_with([(-10, 0, 20, 4)], is_phone: true)
   tab.press("n")
-  (saved_before, shown_before) = (saved_job(tab), figures(tab))
-  ((from_x, from_y), (to_x, to_y)) = (from.pixels(tab), to.pixels(tab))
-  if interruption == :canceled_touch {
-    tab.finger_down(css(from.selector), from_x, from_y)
-    tab.finger_move(css(to.selector), to_x, to_y)
-  } else {
-    tab.point_at(css(from.selector), from_x, from_y)
-    tab.pointer_down()
-    tab.point_at(css(to.selector), to_x, to_y)
-  }
-
-  expect figures(tab) != shown_before
+  (saved_before, shown_before) = (saved_job(tab), sliders_and_tally(tab))
+  (from, to) = dragged.path(tab)
+  hand = if interruption == :canceled_touch { Hand.finger } else { Hand.mouse }
+  hand.hold(tab, from, to)
+  expect sliders_and_tally(tab) != shown_before
   match interruption {
     :canceled_touch => tab.cancel_touch()
-    :unheard_release => tab.fire_event(css(from.selector), "lostpointercapture")
+    :unheard_release => tab.fire_event(css(dragged.selector), "lostpointercapture")
     :key(key) => {
       tab.press(key)
       tab.pointer_up()
     }
   }
 
-  expect figures(tab) == shown_before and saved_job(tab) == saved_before
+  expect sliders_and_tally(tab) == shown_before and saved_job(tab) == saved_before
 }
 
 test "with storage full, a log is still sawn, with a notice, and is whole again after a reload" {

@@ -1,5 +1,6 @@
 import test_tabs { BrowserTab, css, open_tab, wait }
-import ./sawyer { open_with, saw_it }
+import ./testing/hands { color_on_end }
+import ./testing/sawyer { open_with, saw_it }
 
 with test_tabs
 
@@ -58,9 +59,8 @@ test "the end shows the old sawyer's roll and boards, and not those that were sa
   saw_it(tab)
   tab.click(offer)
   wait(1s)
-  cm = tab.bounding_box(css("#old-end")).width / 100.0
   colors = [(20.0, 2.0), (-6.5, 8.0), (-36.0, 0.0)].map(((x, y)) => {
-    tab.color_at(css("#old-end"), (x + 50.0) * cm, (y + 50.0) * cm)
+    color_on_end(tab, x, y, canvas: "#old-end")
   })
 
   expect colors.map(color => color.b > color.g) == [true, false, false] and colors[2].r > 200

@@ -1,5 +1,6 @@
 import test_tabs { BrowserTab, css, open_tab }
-import ./sawyer { aim_at, hold, open_with, plan_to_order, roll_to_order, saved_boards }
+import ./testing/hands { Hand, spot_in, spot_on_end }
+import ./testing/sawyer { open_with, plan_to_order, roll_to_order, saved_boards }
 
 with test_tabs
 
@@ -27,13 +28,13 @@ test "the orders and the total follow a drag and a roll before they're let go" {
   tab = open_with(plan_to_order, roll: roll_to_order)
   all_filled: List<Text> = ["Filled by boards 2 and 3", "Filled by board 1", "Filled by board 4"]
   expect standings(tab) == all_filled and tab.texts(css("#total")) == ["$234"]
-  hold(tab, (-3.5, 0.0), (-43.5, 0.0))
+  Hand.mouse.hold(tab, spot_on_end(tab, -3.5, 0.0), spot_on_end(tab, -43.5, 0.0))
   expect standings(tab) == ["1 board suits it", "Filled by board 1", "Filled by board 4"]
   expect tab.texts(css("#total")) == ["$170"]
   tab.press("escape")
   tab.pointer_up()
   expect standings(tab) == all_filled
-  hold(tab, (0.0, -48.0), (0.0, 48.0))
+  Hand.mouse.hold(tab, spot_on_end(tab, 0.0, -48.0), spot_on_end(tab, 0.0, 48.0))
   expect standings(tab)[1] == "0 boards suit it"
 }
 
@@ -57,10 +58,12 @@ test "clicking an order adds one board of its thickness and least width, which U
 test "an order that's dragged onto the log lands under the pointer, once" {
   set_time_limit(120s)
   tab = open_tab("/")
-  tab.hover(css(".orders button:last-of-type"))
-  tab.pointer_down()
-  aim_at(tab, 5.0, -3.0)
-  tab.pointer_up()
+  Hand.mouse.drag(
+    tab,
+    spot_in(tab, css(".orders button:last-of-type")),
+    spot_on_end(tab, 5.0, -3.0),
+    rest: 0s,
+  )
   expect saved_boards(tab) == [(-4, -9, 19, 12)]
 }
 

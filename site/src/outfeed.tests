@@ -1,6 +1,7 @@
 import test_tabs { BrowserTab, css, open_blank_tab, open_tab, wait }
-import ./sawyer {
-  chalk_four_boards, drag_on_end, full_plan, open_with, plan_to_order, roll_to_order, saw_it,
+import ./testing/hands { drag_on_end }
+import ./testing/sawyer {
+  chalk_four_boards, full_plan, open_with, plan_to_order, roll_to_order, saw_it,
 }
 
 with test_tabs

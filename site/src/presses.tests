@@ -1,8 +1,9 @@
 import test_tabs { BrowserTab, becomes_true, css }
 import ./rules/yard { Job, Setup, Yard }
-import ./sawyer {
-  Hand, middle_of, open_with, open_yard, plan_to_order, roll_to_order, saved_boards, saved_job,
-  saved_setup, scroll_to_foot, setup_of, spot_on_end,
+import ./testing/hands { Hand, Spot, scroll_to_foot, spot_in, spot_on_end }
+import ./testing/sawyer {
+  open_with, open_yard, plan_to_order, roll_to_order, saved_boards, saved_job, saved_setup,
+  setup_of,
 }
 
 with test_tabs
@@ -23,10 +24,10 @@ test "once log 2's number is typed, Saw the log only opens it, and then asks abo
   tab = open_two_logs(hand)
   before = both_jobs(tab)
   tab.type("Log number", "2")
-  hand.tap(tab, middle_of(tab, "Saw the log"))
+  hand.tap(tab, spot_in(tab, "Saw the log"))
   expect tab.texts(css("#total")) == ["$22"] and tab.count(css("dialog")) == 0
   expect both_jobs(tab) == before
-  hand.tap(tab, middle_of(tab, "Saw the log"))
+  hand.tap(tab, spot_in(tab, "Saw the log"))
   expect tab.is_visible("Saw log 2?") and tab.has_text(css("dialog"), "1 board, worth $22")
 }
 
@@ -39,7 +40,7 @@ test "once log 2's number is typed, Wipe off or a drag only opens it" {
   if is_drag {
     hand.drag(tab, spot_on_end(tab, 12.0, -2.0), spot_on_end(tab, 12.0, 8.0))
   } else {
-    hand.tap(tab, middle_of(tab, "Wipe off"))
+    hand.tap(tab, spot_in(tab, "Wipe off"))
   }
 
   expect tab.texts(css("#total")) == ["$22"] and both_jobs(tab) == before
@@ -66,11 +67,11 @@ fn back_to_first_log(tab: BrowserTab) {
 }
 
 // The middle of everything in sight that could be pressed, and of the title.
-fn spots_to_press(tab: BrowserTab) -> List<(F64, F64)> {
+fn spots_to_press(tab: BrowserTab) -> List<Spot> {
   till = tab.bounding_box(css(".till"))
   boxes = tab.bounding_boxes(css("h1, canvas, button, main input")).filter(box => box.y < till.y)
   boxes.map(box => (box.x + box.width / 2.0, box.y + box.height / 2.0))
-    + [middle_of(tab, "Saw the log")]
+    + [spot_in(tab, "Saw the log")]
 }
 
 test "once another log's number is typed, a press anywhere else does just what Enter does" {
@@ -103,9 +104,9 @@ test "a press that began on one log does nothing to another that's opened before
   )
 
   tab = open_two_logs(hand)
-  spot = middle_of(tab, target)
+  spot = spot_in(tab, target)
   hand.press(tab, spot)
-  other.tap(tab, middle_of(tab, "Next log"))
+  other.tap(tab, spot_in(tab, "Next log"))
   (second, shown) = (saved_job(tab, number: 2), tab.screen())
   hand.move_to(tab, (spot.0 + slide, spot.1))
   hand.lift(tab)
@@ -120,7 +121,7 @@ test "text that names no other log is put right by any press, which then does it
   tab = open_two_logs(hand)
   tab.press("n")
   tab.type("Log number", typed)
-  hand.tap(tab, middle_of(tab, "Remove"))
+  hand.tap(tab, spot_in(tab, "Remove"))
   expect tab.value("Log number") == "1" and saved_boards(tab) == plan_to_order[1..]
   expect tab.count(css(".toast")) == complaints
   tab.type("Log number", typed)
@@ -141,8 +142,7 @@ test "a press at a button's edge, just after a size is typed, does what it does 
     after_enter = take_outcome(tab)
     for share_down in [0.05, 0.95] {
       type_third_width(tab, width)
-      box = tab.bounding_box(button)
-      hand.tap(tab, (box.x + box.width / 2.0, box.y + box.height * share_down))
+      hand.tap(tab, spot_in(tab, button, down: share_down))
       expect take_outcome(tab) == after_enter
     }
   }

@@ -1,22 +1,18 @@
 import test_tabs { css, open_tab }
-import ./sawyer { aim_at, drag_on_end, open_with, saved_boards }
+import ./testing/hands { Hand, drag_on_end, spot_in, spot_on_end }
+import ./testing/sawyer { open_with, saved_boards }
 
 with test_tabs
 
 test "a size that's dragged from the rack lands under the pointer, once" {
   tab = open_tab("/")
-  tab.hover("Add Beam 18 × 14")
-  tab.pointer_down()
-  aim_at(tab, 5.0, -3.0)
-  tab.pointer_up()
+  Hand.mouse.drag(tab, spot_in(tab, "Add Beam 18 × 14"), spot_on_end(tab, 5.0, -3.0), rest: 0s)
   expect saved_boards(tab) == [(-4, -10, 18, 14)]
 }
 
 test "a size that's dragged onto the log and off again isn't added" {
   tab = open_tab("/")
-  tab.hover("Add Small beam 10 × 10")
-  tab.pointer_down()
-  aim_at(tab, 0.0, 0.0)
+  Hand.mouse.hold(tab, spot_in(tab, "Add Small beam 10 × 10"), spot_on_end(tab, 0.0, 0.0))
   expect tab.count(css(".row-link")) == 1
   tab.hover(css("h1"))
   tab.pointer_up()

@@ -1,5 +1,5 @@
 import test_tabs { BrowserTab, css, wait }
-import ./sawyer { open_two_boards, open_with, saw_it }
+import ./testing/sawyer { open_two_boards, open_with, saw_it }
 import ./wood/grain { Grain }
 import ./wood/point { Point, Point3 }
 import ./wood/probe { wood_at }

@@ -1,11 +1,9 @@
 // Presses on a page that's been scrolled.
 import test_tabs { BrowserTab, css, wait }
 import ./grips { Grip }
+import ./testing/hands { Hand, scroll_to_foot, spot_on_end }
+import ./testing/sawyer { open_with, plan_to_order, roll_to_order, saved_boards, saved_setup }
 import ./wood/point { Point }
-import ./sawyer {
-  Hand, open_with, plan_to_order, roll_to_order, saved_boards, saved_setup, scroll_to_foot,
-  spot_on_end,
-}
 
 with test_tabs
 

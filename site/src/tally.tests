@@ -1,7 +1,7 @@
 import test_tabs { css, open_tab }
-import ./sawyer {
-  chalk_four_boards, drag_on_end, full_plan, open_two_boards, open_with, plan_to_order,
-  roll_to_order,
+import ./testing/hands { drag_on_end }
+import ./testing/sawyer {
+  chalk_four_boards, full_plan, open_two_boards, open_with, plan_to_order, roll_to_order,
 }
 
 with test_tabs

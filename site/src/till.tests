@@ -1,7 +1,8 @@
 import json
 import test_tabs { BrowserTab, becomes_true, css, open_tab, wait }
 import ./rules/yard { Setup, Yard }
-import ./sawyer { hold, open_with, saved_boards, saved_job, saw_it }
+import ./testing/hands { Hand, spot_on_end }
+import ./testing/sawyer { open_with, saved_boards, saved_job, saw_it }
 
 with test_tabs
 
@@ -85,7 +86,7 @@ test "a drag that's under way when another tab saws the log doesn't reach the lu
   set_time_limit(120s)
   tab = open_with([(-10, 0, 20, 4)])
   other = open_tab("/")
-  hold(tab, (0.0, 2.0), (0.0, 26.0))
+  Hand.mouse.hold(tab, spot_on_end(tab, 0.0, 2.0), spot_on_end(tab, 0.0, 26.0))
   expect tab.texts(css(".usable")) != ["400 cm"]
   saw_it(other)
   tab.pointer_up()

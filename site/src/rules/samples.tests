@@ -1,5 +1,5 @@
 // Logs, boards and orders that are simple enough to work out by hand.
-import /site/src/sawyer { full_plan }
+import /site/src/testing/sawyer { full_plan }
 import /site/src/wood/tree { Tree }
 import ./bark { Bark, Direction, Slice, mm_per_cm, unit }
 import ./board { Board, Side }

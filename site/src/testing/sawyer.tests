@@ -1,9 +1,10 @@
-// What page tests do to the log. Places are in centimeters from the middle of the butt.
+// The plans that page tests start from, and the steps that many of them take.
 import json
-import test_tabs { BrowserTab, css, open_blank_tab, wait }
-import ./rules/board { Board }
-import ./rules/plan { Plan }
-import ./rules/yard { Degrees, Job, LogNumber, Setup, Yard }
+import test_tabs { BrowserTab, open_blank_tab, wait }
+import /site/src/rules/board { Board }
+import /site/src/rules/plan { Plan }
+import /site/src/rules/yard { Degrees, Job, LogNumber, Setup, Yard }
+import ./hands { drag_on_end }
 
 // Opens a log, with boards of this left, top, width and height already on it.
 pub fn open_with(
@@ -49,89 +50,6 @@ pub fn open_yard(
 // is on edge and runs from 156 to 334. Each crosses a sound knot and then a dead one.
 pub fn open_two_boards() -> BrowserTab {
   open_with([(-26, -10, 20, 7), (-6, -32, 7, 20)], number: 8765, roll: 125)
-}
-
-pub fn aim_at(tab: BrowserTab, x: F64, y: F64) {
-  scale = tab.bounding_box(css("#end")).width / 100.0
-  tab.point_at(css("#end"), (x + 50.0) * scale, (y + 50.0) * scale)
-}
-
-// Presses and moves, but doesn't let go.
-pub fn hold(tab: BrowserTab, from: (F64, F64), to: (F64, F64)) {
-  aim_at(tab, from.0, from.1)
-  tab.pointer_down()
-  aim_at(tab, to.0, to.1)
-}
-
-pub fn drag_on_end(tab: BrowserTab, from: (F64, F64), to: (F64, F64)) {
-  hold(tab, from, to)
-  tab.pointer_up()
-}
-
-// A hand stays where it's put, whatever the page does under it. So its places are the window's
-// pixels, and not an element's.
-pub type Hand = finger | mouse
-
-fn on_page(tab: BrowserTab, spot: (F64, F64)) -> (F64, F64) {
-  page = tab.bounding_box(css("html"))
-  (spot.0 - page.x, spot.1 - page.y)
-}
-
-pub fn Hand.press(self, tab: BrowserTab, spot: (F64, F64)) {
-  (x, y) = on_page(tab, spot)
-  match self {
-    :finger => tab.finger_down(css("html"), x, y)
-    :mouse => {
-      tab.point_at(css("html"), x, y)
-      tab.pointer_down()
-    }
-  }
-}
-
-pub fn Hand.move_to(self, tab: BrowserTab, spot: (F64, F64)) {
-  (x, y) = on_page(tab, spot)
-  match self {
-    :finger => tab.finger_move(css("html"), x, y)
-    :mouse => tab.point_at(css("html"), x, y)
-  }
-}
-
-pub fn Hand.lift(self, tab: BrowserTab) {
-  match self {
-    :finger => tab.finger_up()
-    :mouse => tab.pointer_up()
-  }
-}
-
-// It lasts a tenth of a second, and slips a pixel sideways.
-pub fn Hand.tap(self, tab: BrowserTab, spot: (F64, F64)) {
-  @press(tab, spot)
-  wait(100ms)
-  @move_to(tab, (spot.0 + 1.0, spot.1))
-  @lift(tab)
-}
-
-pub fn Hand.drag(self, tab: BrowserTab, from: (F64, F64), to: (F64, F64)) {
-  @press(tab, from)
-  wait(400ms)
-  @move_to(tab, to)
-  @lift(tab)
-}
-
-// Where in the window this place on the log is now.
-pub fn spot_on_end(tab: BrowserTab, x: F64, y: F64) -> (F64, F64) {
-  end = tab.bounding_box(css("#end"))
-  (end.x + (x + 50.0) * end.width / 100.0, end.y + (y + 50.0) * end.width / 100.0)
-}
-
-pub fn middle_of(tab: BrowserTab, target: Str) -> (F64, F64) {
-  box = tab.bounding_box(target)
-  (box.x + box.width / 2.0, box.y + box.height / 2.0)
-}
-
-pub fn scroll_to_foot(tab: BrowserTab) {
-  tab.scroll_by(css("html"), 0.0, 5000.0)
-  wait(1s)
 }
 
 pub fn saved_job(tab: BrowserTab, number: Int = 1) -> Job {
