@@ -1,9 +1,8 @@
 import test_tabs { BrowserTab, TestColor, css, open_tab, wait }
+import ./testing/patches { Drawn, Patch, Wood }
 import ./testing/sawyer { chalk_four_boards, open_two_boards, open_with, saved_boards, saw_it }
-import ./wood/color { Color }
 import ./wood/grain { Grain }
 import ./wood/point { Point, Point3 }
-import ./wood/probe { wood_at }
 import ./wood/tree { Tree }
 
 with test_tabs
@@ -41,23 +40,59 @@ test "a sawn log stays sawn, through the keys, a reload and another tab" {
   }
 }
 
+fn canvas_of(row: Int) -> Text { ".lumber li:nth-child({row}) canvas" }
+
 // `z` is from the butt, and `down` is from the top of the board as it's laid out.
-fn seen_at(tab: BrowserTab, z: F64, down: F64) -> Color {
-  canvas = css(".lumber canvas")
+fn seen_at(tab: BrowserTab, z: F64, down: F64, row: Int = 1) -> TestColor {
+  canvas = css(canvas_of(row))
   cm = tab.bounding_box(canvas).width / F64(row_span)
-  seen = tab.color_at(canvas, (F64(laid_out.row_start) + z) * cm, down * cm)
-  Color { r: F64(seen.r), g: F64(seen.g), b: F64(seen.b) }
+  tab.color_at(canvas, (F64(laid_out.row_start) + z) * cm, down * cm)
 }
 
-// The average difference in green between a face and the wood along a line through the log.
-fn mismatch(tab: BrowserTab, grain: Grain, x: F64, y: F64) -> F64 {
-  var total = 0.0
-  for z in 10..190 by 6 {
-    wood = grain.color_at(grain.layer(F64(z)), Point { x, y }) else panic("the line is in the wood")
-    total += (seen_at(tab, F64(z), 8.0).g - wood.g).abs()
+// Wood that should be laid out on this canvas, `from` centimeters to the right of the butt.
+fn laid_flat(wood: Wood, canvas: Str, from: F64) -> Patch {
+  drawn = Drawn {
+    canvas,
+    span: F64(row_span),
+    corner: Point { x: F64(laid_out.row_start) + from },
+    along: Point { x: wood.along.length() },
+    across: Point { y: wood.across.length() },
   }
 
-  total / 30.0
+  Patch { wood, drawn, columns: 5, rows: 6 }
+}
+
+// The face of a board from `start` to `end`, with the corner `upper` of its outline along the top.
+fn face(row: Int, roll: Int, start: F64, end: F64, upper: (F64, F64), lower: (F64, F64)) -> Patch {
+  wood = Wood {
+    roll,
+    corner: Point3 { x: upper.0, y: upper.1, z: start },
+    along: Point3 { z: end - start },
+    across: Point3 { x: lower.0 - upper.0, y: lower.1 - upper.1 },
+  }
+
+  laid_flat(wood, canvas_of(row), start)
+}
+
+// The end that goes with a face stands to the left of the butt, with that face on its right.
+// `inward` goes from the face to the back of the board.
+fn end_of(front: Patch, inward: Point) -> Patch {
+  corner = front.wood.corner + inward.at_depth(0.5)
+  wood = Wood { ..front.wood, corner, along: (inward * -1.0).at_depth(0.0) }
+  laid_flat(wood, front.drawn.canvas, -5.0 - inward.length())
+}
+
+// These are lines along the top and the bottom of (-13, 14, 26, 4), each 8 cm down its face.
+const top_line = Patch {
+  ..face(1, 0, 4.0, 190.0, (-13.0, 14.0), (3.0, 14.0)),
+  columns: 30,
+  rows: 1,
+}
+
+const bottom_line = Patch {
+  ..face(1, 0, 4.0, 190.0, (13.0, 18.0), (-3.0, 18.0)),
+  columns: 30,
+  rows: 1,
 }
 
 test "a board shows the grain of its top, and of its bottom once it's turned over" {
@@ -65,11 +100,11 @@ test "a board shows the grain of its top, and of its bottom once it's turned ove
   grain = Grain(Tree(1))
   tab = open_with([(-13, 14, 26, 4)])
   saw_it(tab)
-  expect mismatch(tab, grain, -5.0, 14.0) < 8.0 and mismatch(tab, grain, 5.0, 18.0) > 16.0
-  expect seen_at(tab, 198.0, 8.0).r > 150.0 and seen_at(tab, 204.0, 8.0).r < 100.0
+  expect top_line.mismatch(tab, grain) < 8.0 and bottom_line.mismatch(tab, grain) > 16.0
+  expect seen_at(tab, 198.0, 8.0).r > 150 and seen_at(tab, 204.0, 8.0).r < 100
   tab.click("Turn them over")
   wait(1s)
-  expect mismatch(tab, grain, 5.0, 18.0) < 8.0 and mismatch(tab, grain, -5.0, 14.0) > 16.0
+  expect bottom_line.mismatch(tab, grain) < 8.0 and top_line.mismatch(tab, grain) > 16.0
 }
 
 test "a board from a rolled log has the grain of the wood that was rolled into its place" {
@@ -78,14 +113,14 @@ test "a board from a rolled log has the grain of the wood that was rolled into i
   tab.type("Roll", "180")
   tab.press("enter")
   saw_it(tab)
-  expect mismatch(tab, Grain(Tree(1)), 5.0, 18.0) < 8.0
+  expect bottom_line.mismatch(tab, Grain(Tree(1))) < 8.0
 }
 
 test "a board that runs from 208 to 345 cm is laid out there" {
   set_time_limit(120s)
   tab = open_with([(-28, -16, 4, 26)])
   saw_it(tab)
-  expect [205.0, 211.0, 342.0, 348.0].map(z => seen_at(tab, z, 20.0).r > 150.0)
+  expect [205.0, 211.0, 342.0, 348.0].map(z => seen_at(tab, z, 20.0).r > 150)
     == [false, true, true, false]
 }
 
@@ -105,78 +140,24 @@ fn saw_two_boards() -> BrowserTab {
   tab
 }
 
-fn canvas_of(row: Int) -> Text { css(".lumber li:nth-child({row}) canvas") }
-
-// A rectangle of wood in the rolled log, and where it should be laid out: in which row, and how
-// many centimeters to the right of the butt.
-data Patch { row: Int, from: F64, top_left: Point3, top_right: Point3, bottom_left: Point3 }
-
-// The face of a board from `start` to `end`, with the corner `upper` of its outline along the top.
-fn face(row: Int, start: F64, end: F64, upper: (F64, F64), lower: (F64, F64)) -> Patch {
-  Patch {
-    row,
-    from: start,
-    top_left: Point3 { x: upper.0, y: upper.1, z: start },
-    top_right: Point3 { x: upper.0, y: upper.1, z: end },
-    bottom_left: Point3 { x: lower.0, y: lower.1, z: start },
-  }
-}
-
-// The end that goes with a face stands to the left of the butt, with that face on its right.
-// `inward` goes from the face to the back of the board.
-fn Patch.end(self, inward: Point) -> Patch {
-  (back, first_slice) = (inward.at_depth(0.5), Point3 { z: 0.5 })
-  Patch {
-    row: @row,
-    from: -5.0 - inward.length(),
-    top_left: @top_left + back,
-    top_right: @top_left + first_slice,
-    bottom_left: @bottom_left + back,
-  }
-}
-
-// The average difference in green between 30 pixels and the wood that each should show.
-fn Patch.mismatch(self, tab: BrowserTab, grain: Grain) -> F64 {
-  (rightward, downward) = (@top_right - @top_left, @bottom_left - @top_left)
-  (width, height) = (rightward.length(), downward.length())
-  box = tab.bounding_box(canvas_of(@row))
-  (cm, left) = (box.width.round() / F64(row_span), F64(laid_out.row_start) + @from)
-  var total = 0.0
-  for column in 1..=5 {
-    for row in 1..=6 {
-      x = ((left + width * F64(column) / 6.0) * cm).floor()
-      y = (height * F64(row) / 7.0 * cm).floor()
-
-      // A pixel can be wider than a ring, so this takes the wood at nine points in it.
-      var green = 0.0
-      for point in 0..9 {
-        across = (x + (F64(point % 3) + 0.5) / 3.0) / cm - left
-        down = (y + (F64(point / 3) + 0.5) / 3.0) / cm
-        place = @top_left + rightward * (across / width) + downward * (down / height)
-        wood = wood_at(grain, 125, place.x, place.y, place.z) else panic("the patch is in the wood")
-        green += wood.g / 9.0
-      }
-
-      total += (F64(tab.color_at(canvas_of(@row), x + 0.5, y + 0.5).g) - green).abs()
-    }
-  }
-
-  total / 30.0
-}
-
-const top_face = face(1, 186.0, 400.0, (-26.0, -10.0), (-6.0, -10.0))
-const bottom_face = face(1, 186.0, 400.0, (-6.0, -3.0), (-26.0, -3.0))
-const right_face = face(2, 156.0, 334.0, (1.0, -32.0), (1.0, -12.0))
-const left_face = face(2, 156.0, 334.0, (-6.0, -12.0), (-6.0, -32.0))
+const top_face = face(1, 125, 186.0, 400.0, (-26.0, -10.0), (-6.0, -10.0))
+const bottom_face = face(1, 125, 186.0, 400.0, (-6.0, -3.0), (-26.0, -3.0))
+const right_face = face(2, 125, 156.0, 334.0, (1.0, -32.0), (1.0, -12.0))
+const left_face = face(2, 125, 156.0, 334.0, (-6.0, -12.0), (-6.0, -32.0))
 
 test "flat or on edge, a board shows its own face and end, and the other side once it's turned" {
   set_time_limit(120s)
-  fronts = [top_face, top_face.end(Point { y: 7.0 }), right_face, right_face.end(Point { x: -7.0 })]
+  fronts = [
+    top_face,
+    end_of(top_face, Point { y: 7.0 }),
+    right_face,
+    end_of(right_face, Point { x: -7.0 }),
+  ]
   backs = [
     bottom_face,
-    bottom_face.end(Point { y: -7.0 }),
+    end_of(bottom_face, Point { y: -7.0 }),
     left_face,
-    left_face.end(Point { x: 7.0 }),
+    end_of(left_face, Point { x: 7.0 }),
   ]
 
   (tab, grain) = (saw_two_boards(), Grain(Tree(8765)))
@@ -202,8 +183,7 @@ test "going straight from one sawn log to another doesn't leave the first one's 
 
 // This is the color at the height of the arrows, under a board that's 20 cm broad.
 fn color_under(tab: BrowserTab, row: Int, z: Int) -> TestColor {
-  cm = tab.bounding_box(canvas_of(row)).width / F64(row_span)
-  tab.color_at(canvas_of(row), F64(laid_out.row_start + z) * cm, 24.3 * cm)
+  seen_at(tab, F64(z), 24.3, row: row)
 }
 
 test "there's an arrow under each knot and nowhere else, and it's dark if the knot is dead" {

@@ -1,8 +1,8 @@
 import test_tabs { BrowserTab, css, wait }
+import ./testing/patches { Drawn, Patch, Wood }
 import ./testing/sawyer { open_two_boards, open_with, saw_it }
 import ./wood/grain { Grain }
 import ./wood/point { Point, Point3 }
-import ./wood/probe { wood_at }
 import ./wood/tree { Tree }
 
 with test_tabs
@@ -50,59 +50,42 @@ test "someone who has asked for less motion goes straight to the lumber" {
   expect start_sawing(is_motion_reduced: true).is_visible("The lumber")
 }
 
-// A side of a sawn board, as a corner and two edges. The board has drifted outward by three
-// quarters of `middle`, and its right side is shaded by a fifth.
-data Side { corner: Point3, along: Point3, across: Point3, middle: Point, light: F64 = 0.8 }
-
-// The average difference in green between 30 pixels and the wood that each should show.
-fn Side.mismatch(self, tab: BrowserTab, grain: Grain, pixel_ratio: F64 = 1.0) -> F64 {
-  cm = tab.bounding_box(css("#saw")).width.round() * pixel_ratio / camera.long_span
-  drawn = camera.project(@corner + (@middle * 0.75).at_depth(0.0)) + Point { y: headroom }
-  (along, across) = (
-    camera.project(@along) - camera.project(Point3 {}),
-    camera.project(@across) - camera.project(Point3 {}),
-  )
-  area = along.x * across.y - along.y * across.x
-  var total = 0.0
-  for sample in 0..30 {
-    aim = (drawn + along * (F64(sample / 3 + 1) / 11.0) + across * (F64(sample % 3 + 2) / 6.0)) * cm
-    pixel = Point { x: aim.x.floor(), y: aim.y.floor() }
-
-    // A pixel covers several rings, so this takes the wood at 16 points in it.
-    var green = 0.0
-    for point in 0..16 {
-      at = (pixel + Point { x: F64(point % 4) + 0.5, y: F64(point / 4) + 0.5 } / 4.0) / cm - drawn
-      place = @corner
-        + @along * ((at.x * across.y - at.y * across.x) / area)
-        + @across * ((along.x * at.y - along.y * at.x) / area)
-      wood = wood_at(grain, 125, place.x, place.y, place.z) else panic("the side is in the wood")
-      green += wood.g * @light / 16.0
-    }
-
-    middle = (pixel + Point { x: 0.5, y: 0.5 }) / pixel_ratio
-    total += (F64(tab.color_at(css("#saw"), middle.x, middle.y).g) - green).abs()
+// A side of one of the two boards, as a corner and two edges. The board has drifted outward by
+// three quarters of `middle`. This leaves out a sixth at each long edge, where the outline is
+// drawn.
+fn side_of(middle: Point, corner: Point3, along: Point3, across: Point3, light: F64) -> Patch {
+  wood = Wood { roll: 125, corner: corner + across / 6.0, along, across: across * (4.0 / 6.0) }
+  drawn = Drawn {
+    canvas: "#saw",
+    span: camera.long_span,
+    corner: camera.project(wood.corner + (middle * 0.75).at_depth(0.0)) + Point { y: headroom },
+    along: camera.project(wood.along) - camera.project(Point3 {}),
+    across: camera.project(wood.across) - camera.project(Point3 {}),
   }
 
-  total / 30.0
+  Patch { wood, drawn, columns: 10, rows: 3, light }
 }
 
+// A board's right side is shaded by a fifth.
 test "each board leaves the saw with its own wood on its side" {
   set_time_limit(120s)
   tab = open_two_boards()
   saw_it(tab)
-  flat_side = Side {
+  flat_side = side_of(
+    middle: Point { x: -16.0, y: -6.5 },
     corner: Point3 { x: -6.0, y: -10.0, z: 186.0 },
     along: Point3 { z: 214.0 },
     across: Point3 { y: 7.0 },
-    middle: Point { x: -16.0, y: -6.5 },
-  }
+    light: 0.8,
+  )
 
-  upright_side = Side {
+  upright_side = side_of(
+    middle: Point { x: -2.5, y: -22.0 },
     corner: Point3 { x: 1.0, y: -32.0, z: 156.0 },
     along: Point3 { z: 178.0 },
     across: Point3 { y: 20.0 },
-    middle: Point { x: -2.5, y: -22.0 },
-  }
+    light: 0.8,
+  )
 
   grain = Grain(Tree(8765))
   expect flat_side.mismatch(tab, grain) < 8.0 and upright_side.mismatch(tab, grain) < 8.0
@@ -114,13 +97,13 @@ test "a board leaves the saw with its own wood on its top" {
   tab = open_two_boards()
   tab.resize(1280, 800, pixel_ratio: 5.0)
   saw_it(tab)
-  top = Side {
+  top = side_of(
+    middle: Point { x: -16.0, y: -6.5 },
     corner: Point3 { x: -26.0, y: -10.0, z: 186.0 },
     along: Point3 { z: 214.0 },
     across: Point3 { x: 20.0 },
-    middle: Point { x: -16.0, y: -6.5 },
     light: 1.0,
-  }
+  )
 
   expect top.mismatch(tab, Grain(Tree(8765)), pixel_ratio: 5.0) < 8.0
 }
