@@ -31,19 +31,6 @@ test "the bench and the lumber both fit a phone" {
   expect not tab.overflows_horizontally(css("html"))
 }
 
-test "the page still works if what was saved is damaged, or nothing more can be saved" {
-  set_time_limit(120s)
-  tab = open_blank_tab()
-  tab.store(:local, "yard", "\{\"jobs\": 7}")
-  tab.store(:local, "log", "0")
-  tab.set_storage_full(true)
-  tab.visit("/")
-  tab.click("Add Beam 18 × 14")
-  tab.click("Add Plank 18 × 4")
-  saw_it(tab)
-  expect tab.value("Log number") == "1" and tab.count(css(".lumber li")) == 2
-}
-
 test "nothing that's clicked or typed at random makes the page panic" {
   set_time_limit(240s)
   tab = open_tab("/")

@@ -1,5 +1,6 @@
-import test_tabs { BrowserTab, css, open_blank_tab, open_tab, wait }
+import test_tabs { css, open_tab }
 import ./testing/hands { drag_on_end }
+import ./testing/saved_text { open_old_save }
 import ./testing/sawyer {
   chalk_four_boards, full_plan, open_with, plan_to_order, roll_to_order, saw_it,
 }
@@ -31,33 +32,6 @@ test "another log is pulled clean, and the sawn one can still be looked at" {
   expect tab.is_visible("Your larch fetched") and tab.texts(css("#total")) == ["$418"]
 }
 
-// This is written out, and not encoded here, since it stands for what's in players' browsers.
-const saved_by_the_first_release = `{"jobs":[`
-  + `[4099,{"setup":{"roll":301,"plan":{"boards":[`
-  + `{"left":-9,"top":-9,"width":18,"height":14},{"left":-13,"top":16,"width":26,"height":4}`
-  + `]}},"is_sawn":true}],`
-  + `[9998,{"setup":{"roll":125,"plan":{"boards":[`
-  + `{"left":0,"top":-28,"width":22,"height":6},{"left":-4,"top":-12,"width":7,"height":25}`
-  + `]}},"is_sawn":true}]]}`
-
-test "logs that were sawn under the first release still give the same lumber" {
-  set_time_limit(120s)
-  tab = open_blank_tab()
-  tab.store(:local, "yard", saved_by_the_first_release)
-  tab.store(:local, "log", "9998")
-  tab.visit("/")
-  expect tab.is_visible("Your oak fetched") and tab.texts(css(".lumber .price")) == ["$6", "$21"]
-  expect tab.texts(css(".lumber li p"))
-    == ["Common 166 cm, 1 sound and 1 dead knot", "Rustic 400 cm, 4 sound and 4 dead knots"]
-
-  tab.type("Log number", "4099")
-  tab.press("enter")
-  expect tab.is_visible("Your cherry fetched")
-    and tab.texts(css(".lumber .price")) == ["$55", "$12"]
-  expect tab.texts(css(".lumber li p"))
-    == ["Rustic 400 cm, 1 sound and 3 dead knots", "Rustic 400 cm, 2 sound and 3 dead knots"]
-}
-
 // Without its second board, the plan is a fence rail short. The rest fetch $16, $9 and $50.
 test "the question and the receipt include the bonuses, and the receipt says where they're from" {
   set_time_limit(120s)
@@ -78,72 +52,6 @@ test "the question and the receipt include the bonuses, and the receipt says whe
 
     tab.reload()
   }
-}
-
-// Opens the first log as the first release would have saved it.
-fn open_old_save(
-  boards: [(Int, Int, Int, Int)],
-  roll: Int,
-  is_sawn: Bool,
-  browser: Str = "tab",
-) -> BrowserTab {
-  listed = boards.map(((left, top, width, height)) => {
-    "\{\"left\":{left},\"top\":{top},\"width\":{width},\"height\":{height}}"
-  })
-
-  chalked = "\{\"roll\":{roll},\"plan\":\{\"boards\":[{listed.join(",")}]}}"
-  tab = open_blank_tab(browser: browser)
-  tab.store(:local, "yard", "\{\"jobs\":[[1,\{\"setup\":{chalked},\"is_sawn\":{is_sawn}}]]}")
-  tab.visit("/")
-  tab
-}
-
-// The second plan would earn $150 in bonuses, if its log had orders.
-test "a log that was sawn before there were orders keeps its receipt, whatever is sawn later" {
-  set_time_limit(120s)
-  (boards, roll, total, rank) =
-    each((full_plan, 0, "$418", "Journeyman"), (plan_to_order, roll_to_order, "$84", "Greenhorn"))
-  tab = open_old_save(boards, roll, is_sawn: true)
-  expect tab.texts(css("#total")) == [total] and tab.is_visible(rank)
-  expect tab.count(css(".order-tag, .account")) == 0
-  expect not tab.is_visible("See the old sawyer's plan")
-  receipt = tab.texts(css(".receipt"))
-  for label in ["Pull another log", "Add Beam 18 × 14"] { tab.click(label) }
-  saw_it(tab)
-  tab.reload()
-  expect tab.is_visible("Bonuses") and tab.is_visible("See the old sawyer's plan")
-  tab.click("Previous log")
-  expect tab.texts(css(".receipt")) == receipt
-}
-
-test "a log that was saved unsawn keeps its plan, and gains orders" {
-  set_time_limit(120s)
-  tab = open_old_save(full_plan, 0, is_sawn: false)
-  expect tab.count(css(".row-link")) == 13 and tab.texts(css("#total")) == ["$418"]
-  expect tab.texts(css(".purpose")) == ["A Fence rails", "B Cabinet sides", "C Mantelpiece"]
-}
-
-test "a log keeps its bonuses when a tab that's running the first release saves over it" {
-  set_time_limit(120s)
-  tab = open_with(plan_to_order, roll: roll_to_order)
-  saw_it(tab)
-  text = tab.stored(:local, "yard") else panic("the log was saved")
-  as_first_released = text.replace(`,"is_sawn_to_order":true`, "")
-  expect as_first_released != text
-  tab.store(:local, "yard", as_first_released)
-  wait(1s)
-  expect tab.texts(css("#total")) == ["$234"]
-  tab.reload()
-  expect tab.texts(css("#total")) == ["$234"] and tab.is_visible("See the old sawyer's plan")
-}
-
-test "a log keeps its bonuses if only the yard was saved" {
-  set_time_limit(120s)
-  tab = open_with(plan_to_order, roll: roll_to_order)
-  saw_it(tab)
-  tab.store(:local, "sawn_to_order", none)
-  tab.reload()
-  expect tab.texts(css("#total")) == ["$234"]
 }
 
 // A search found this plan for the first log. Its last board is the only one for a cabinet side.

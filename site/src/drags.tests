@@ -1,0 +1,54 @@
+import test_tabs { BrowserTab, css }
+import ./testing/hands { Hand, Spot, spot_in, spot_on_end }
+import ./testing/sawyer { open_with, saved_job }
+
+with test_tabs
+
+// Each kind of drag, and the element that it begins on.
+table Dragged | selector: Str {
+  board       | "#end"
+  dial        | "#end"
+  stock       | ".rack button:last-child"
+  slider      | "#roll"
+}
+
+fn Dragged.path(self, tab: BrowserTab) -> (Spot, Spot) {
+  start = css(@selector)
+  match self {
+    :board => (spot_on_end(tab, 0.0, 2.0), spot_on_end(tab, 0.0, 25.0))
+    :dial => (spot_on_end(tab, 0.0, -48.0), spot_on_end(tab, 48.0, 0.0))
+    :stock => (spot_in(tab, start), spot_on_end(tab, 0.0, -20.0))
+    :slider => (spot_in(tab, start, across: 0.3), spot_in(tab, start, across: 0.6))
+  }
+}
+
+// A mouse button that comes up behind a menu sends no pointerup, and only loses its capture.
+type Interruption = canceled_touch | unheard_release | key(Text)
+
+fn sliders_and_tally(tab: BrowserTab) -> List<Text> { tab.texts(css("output, .tally td, #total")) }
+
+test "however a drag is cut short, the page goes back to what's saved" {
+  set_time_limit(240s)
+  dragged = each(Dragged.all)
+  interruption = each(Interruption.canceled_touch, :unheard_release, :key("escape"), :key("delete"))
+
+  // The browser ends a slider's drag by itself then, as if the button had come up.
+  if dragged == :slider and interruption == :unheard_release { return }
+  tab = open_with([(-10, 0, 20, 4)], is_phone: true)
+  tab.press("n")
+  (saved_before, shown_before) = (saved_job(tab), sliders_and_tally(tab))
+  (from, to) = dragged.path(tab)
+  hand = if interruption == :canceled_touch { Hand.finger } else { Hand.mouse }
+  hand.hold(tab, from, to)
+  expect sliders_and_tally(tab) != shown_before
+  match interruption {
+    :canceled_touch => tab.cancel_touch()
+    :unheard_release => tab.fire_event(css(dragged.selector), "lostpointercapture")
+    :key(key) => {
+      tab.press(key)
+      tab.pointer_up()
+    }
+  }
+
+  expect sliders_and_tally(tab) == shown_before and saved_job(tab) == saved_before
+}
