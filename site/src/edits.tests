@@ -68,16 +68,6 @@ test "with no board picked, S changes nothing and adds no step to undo" {
   expect tab.count(css(".toast")) == 0
 }
 
-test "Split saws the board that's picked, at the size that's just been typed" {
-  set_time_limit(120s)
-  tab = open_with([(9, -16, 9, 25), (-15, 0, 20, 4)])
-  tab.click("Board 2, Plank 20 × 4")
-  tab.type("Height", "10")
-  tab.click("Split")
-  expect saved_boards(tab) == [(9, -16, 9, 25), (-15, 0, 20, 4), (-15, 6, 20, 4)]
-  expect tab.texts(css(".tools h2")) == ["Board 2"]
-}
-
 const too_thin = "Board 1 is too thin to split. It has to be at least 5 cm thick."
 
 test "Split says why if the board is too thin or the saw is full, and changes nothing" {

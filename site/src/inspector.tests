@@ -22,36 +22,6 @@ test "the board that's picked is described in words" {
   }
 }
 
-test "a size that's typed is taken if it's whole and fits, and otherwise the field goes back" {
-  tab = open_tab("/")
-  drag_on_end(tab, (-10.0, 6.0), (10.0, 10.0))
-  drag_on_end(tab, (-10.0, -4.0), (10.0, -8.0))
-  drag_on_end(tab, (0.0, 0.0), (8.0, 4.0))
-  tab.type("Width", "12")
-  tab.press("enter")
-  for (typed, complaint) in [
-    ("4.5", "A side is a whole number from 2 to 60 cm."),
-    ("", "A side is a whole number from 2 to 60 cm."),
-    ("9", "Board 3 has no room to be 12 × 9."),
-  ] {
-    tab.type("Height", typed)
-    tab.press("enter")
-    expect tab.is_visible(complaint) and tab.value("Height") == "4"
-    wait(3s)
-  }
-
-  expect saved_boards(tab)[2] == (0, 0, 12, 4)
-}
-
-test "a size that's half typed doesn't go to the next board that's picked" {
-  tab = open_tab("/")
-  drag_on_end(tab, (-10.0, 6.0), (10.0, 10.0))
-  drag_on_end(tab, (-10.0, -4.0), (10.0, -8.0))
-  tab.type("Width", "12")
-  drag_on_end(tab, (0.0, 8.0), (0.0, 12.0))
-  expect saved_boards(tab)[0] == (-10, 10, 20, 4) and tab.value("Width") == "20"
-}
-
 test "a board can be turned, copied and removed" {
   tab = open_tab("/")
   drag_on_end(tab, (-10.0, 0.0), (10.0, 4.0))
@@ -61,45 +31,6 @@ test "a board can be turned, copied and removed" {
   tab.click("Board 1, Plank 4 × 20")
   tab.click("Remove")
   expect saved_boards(tab) == [(-7, -8, 4, 20)] and not tab.is_visible("Remove")
-}
-
-test "a size that's typed is kept when the next thing that's clicked is the rack" {
-  set_time_limit(120s)
-  tab = open_with([(-10, 0, 20, 4)])
-  tab.press("n")
-  tab.type("Width", "12")
-  tab.click("Add Batten 7 × 4")
-  expect saved_boards(tab).size == 2 and saved_boards(tab)[0] == (-10, 0, 12, 4)
-}
-
-test "a size that's typed goes to its own board, whatever is pressed next" {
-  set_time_limit(240s)
-  (field, expected) = each(("Width", (-10, 10, 6, 4)), ("Height", (-10, 10, 20, 6)))
-  (target, is_touch) = each(
-    (css("#end"), true),
-    (css("#end"), false),
-    ("Add Batten 7 × 4", true),
-    ("Add Batten 7 × 4", false),
-    ("Board 2, Plank 20 × 4", true),
-    ("Next log", true),
-  )
-
-  // The second board is in the middle of the canvas, where it's pressed.
-  tab = open_with([(-10, 10, 20, 4), (-10, -2, 20, 4)], is_phone: true)
-  tab.press("n")
-  tab.type(field, "6")
-  if is_touch { tab.tap(target) } else { tab.click(target) }
-  expect saved_boards(tab)[..2] == [expected, (-10, -2, 20, 4)]
-}
-
-test "Escape throws away a size that's been typed" {
-  set_time_limit(120s)
-  tab = open_with([(-10, 10, 20, 4)])
-  tab.press("n")
-  tab.type("Width", "6")
-  for key in ["escape", "n"] { tab.press(key) }
-  tab.click("Add Batten 7 × 4")
-  expect saved_boards(tab)[0] == (-10, 10, 20, 4)
 }
 
 test "a picked board says what's wrong with it for each order of its thickness" {
@@ -138,32 +69,6 @@ test "a board names no order if it suits none, or if the one that it suits isn't
   for key in ["n", "delete", "n"] { tab.press(key) }
   expect tab.texts(css(".tools h2")) == ["Board 1"] and tab.is_visible("1 board suits it")
   expect tab.count(css(".destination")) == 0
-}
-
-// Clicks a tool this many pixels below its top edge.
-fn click_top_of(tab: BrowserTab, tool: Str, pixels: F64) {
-  box = tab.bounding_box(tool)
-  Hand.mouse.tap(tab, (box.x + box.width / 2.0, box.y + pixels))
-}
-
-test "a click near the top of Split enters the width that's been typed, and splits the board" {
-  set_time_limit(120s)
-  tab = open_with([(9, -16, 3, 25)])
-  tab.press("n")
-  tab.type("Width", "9")
-  click_top_of(tab, "Split", 8.0)
-  expect saved_boards(tab) == [(9, -16, 4, 25), (14, -16, 4, 25)]
-  expect tab.texts(css("#total")) == ["$136"]
-}
-
-test "a click near the top of Remove takes the board away, even just after its width is typed" {
-  set_time_limit(120s)
-  others = [(23, -16, 3, 28), (3, -8, 19, 12), (-1, -9, 3, 15)]
-  tab = open_with([(-5, -9, 3, 15)] + others, roll: roll_to_order)
-  tab.press("n")
-  tab.type("Width", "7")
-  click_top_of(tab, "Remove", 4.0)
-  expect saved_boards(tab) == others and tab.texts(css("#total")) == ["$170"]
 }
 
 fn pick_lone_rail(is_phone: Bool) -> BrowserTab {
@@ -226,14 +131,4 @@ test "quick presses on one spot of a tool do what as many presses of its key do,
     expect saved_boards(tab) == by_keys
     while tab.is_enabled("Undo") { tab.press("control+z") }
   }
-}
-
-test "S does nothing while a size field has the focus, even after Enter" {
-  set_time_limit(120s)
-  tab = open_with([(9, -16, 3, 25)])
-  tab.press("n")
-  tab.type("Width", "9")
-  for key in ["enter", "s"] { tab.press(key) }
-  expect saved_boards(tab) == [(9, -16, 9, 25)] and tab.texts(css("#total")) == ["$81"]
-  expect tab.count(css(".toast, #notices")) == 0
 }

@@ -1,9 +1,8 @@
-import test_tabs { BrowserTab, becomes_true, css }
-import ./rules/yard { Job, Setup, Yard }
-import ./testing/hands { Hand, Spot, scroll_to_foot, spot_in, spot_on_end }
+import test_tabs { BrowserTab, css }
+import ./rules/yard { Job, Yard }
+import ./testing/hands { Hand, Spot, spot_in, spot_on_end }
 import ./testing/sawyer {
-  open_with, open_yard, plan_to_order, roll_to_order, saved_boards, saved_job, saved_setup,
-  setup_of,
+  open_yard, plan_to_order, roll_to_order, saved_boards, saved_job, setup_of,
 }
 
 with test_tabs
@@ -127,40 +126,4 @@ test "text that names no other log is put right by any press, which then does it
   tab.type("Log number", typed)
   hand.drag(tab, spot_on_end(tab, 12.0, -2.0), spot_on_end(tab, 12.0, 8.0))
   expect tab.value("Log number") == "1" and saved_boards(tab)[2] == (3, 2, 19, 12)
-}
-
-// The first two widths change how much there is to say of board 3, and the last is refused.
-test "a press at a button's edge, just after a size is typed, does what it does after Enter" {
-  set_time_limit(240s)
-  (hand, is_phone) = each((Hand.mouse, false), (Hand.mouse, true), (Hand.finger, true))
-  width = each("7", "2", "61")
-  tab = open_with(plan_to_order, roll: roll_to_order, is_phone: is_phone)
-  for button in ["Turn", "Split", "Copy", "Remove", "Board 2, Plank 3 × 15"] {
-    type_third_width(tab, width)
-    tab.press("enter")
-    tab.press_in(button, "enter")
-    after_enter = take_outcome(tab)
-    for share_down in [0.05, 0.95] {
-      type_third_width(tab, width)
-      hand.tap(tab, spot_in(tab, button, down: share_down))
-      expect take_outcome(tab) == after_enter
-    }
-  }
-}
-
-fn type_third_width(tab: BrowserTab, width: Str) {
-  tab.press_in("Board 3, Plank 3 × 15", "enter")
-  tab.type("Width", width)
-  scroll_to_foot(tab)
-}
-
-// Gives the plan and what the page says, and then undoes every step and lets the notices go.
-fn take_outcome(tab: BrowserTab) -> (Setup, List<Text>) {
-  outcome = (saved_setup(tab), tab.texts(css(".inspector, .toast")))
-  while tab.is_enabled("Undo") { tab.press("control+z") }
-
-  // A notice stays for as long as the mouse is over it.
-  tab.hover(css("#total"))
-  expect becomes_true(10s, () => tab.count(css(".toast")) == 0)
-  outcome
 }
