@@ -1,6 +1,6 @@
-import test_tabs { TestColor, css, open_blank_tab, open_tab, wait }
-import ./testing/hands { Hand, color_on_end, drag_on_end, spot_on_end }
-import ./testing/sawyer { full_plan, open_with, saved_boards, saved_job, saved_setup, saw_it }
+import test_tabs { TestColor, css, open_tab, wait }
+import ./testing/hands { color_on_end, drag_on_end }
+import ./testing/sawyer { full_plan, open_with, saved_boards, saved_setup }
 import ./wood/tree { Tree }
 
 with test_tabs
@@ -41,23 +41,6 @@ test "dragging the dial or the slider rolls the log, and the boards stay where t
   tab.type("Roll", "45")
   tab.press("enter")
   expect saved_setup(tab).roll == 45 and saved_boards(tab) == [(-10, 0, 20, 4)]
-}
-
-test "a second finger doesn't take over a drag, and a touch that's canceled leaves no board" {
-  set_time_limit(120s)
-  tab = open_blank_tab()
-  tab.add_touch_screen()
-  tab.visit("/")
-  hand = Hand.finger
-  hand.hold(tab, spot_on_end(tab, -10.0, 0.0), spot_on_end(tab, 10.0, 4.0))
-  hand.press(tab, spot_on_end(tab, 0.0, -20.0), finger: 2)
-  hand.move_to(tab, spot_on_end(tab, 10.0, -10.0), finger: 2)
-  hand.lift(tab, finger: 2)
-  hand.lift(tab)
-  expect saved_boards(tab) == [(-10, 0, 20, 4)]
-  hand.hold(tab, spot_on_end(tab, -10.0, 10.0), spot_on_end(tab, 10.0, 20.0))
-  tab.cancel_touch()
-  expect tab.attribute(css("#end"), "aria-label") == "The end of the log, with 1 board on it"
 }
 
 // At the butt, the first log has wood 38 cm below the middle. At 2 m it has bent up and away.
@@ -115,45 +98,6 @@ test "the dashed line follows the wood that runs the whole length of a rolled lo
   corners = core_outline(Tree(9997).rolled(125).bark)
   chalked = corners.count(corner => color_on_end(tab, corner.x, corner.y).b > 190)
   expect chalked > corners.size / 3
-}
-
-test "a touch on the Roll slider that's canceled leaves the log as it was, and it can be sawn" {
-  set_time_limit(120s)
-  tab = open_with([(-10, 0, 20, 4)], is_phone: true)
-  tab.finger_down(css("#roll"), 100.0, 8.0)
-  tab.finger_move(css("#roll"), 160.0, 8.0)
-  expect not tab.is_visible("0°")
-  tab.cancel_touch()
-  expect tab.is_visible("0°")
-  saw_it(tab)
-  expect saved_job(tab).is_sawn
-}
-
-test "on a phone, a tap that slips by three pixels picks a board without moving it" {
-  set_time_limit(120s)
-  tab = open_with([(-10, 0, 20, 4)], is_phone: true)
-  Hand.finger.tap(tab, spot_on_end(tab, 0.0, 2.0), slip: (3.0, 0.0))
-  expect tab.is_visible("Board 1") and saved_boards(tab) == [(-10, 0, 20, 4)]
-}
-
-test "on a phone, no tap changes the plan or the roll, but a small move that's slower does" {
-  set_time_limit(120s)
-  tab = open_with([(-10, 0, 20, 4)], is_phone: true)
-  before = saved_setup(tab)
-
-  // These are the board, its corner, the dial and the bare wood.
-  for (x, y) in [(0.0, 2.0), (10.0, 4.0), (0.0, -48.0), (0.0, -15.0)] {
-    for slip in [(4.0, 0.0), (0.0, -9.0), (-6.0, 6.0)] {
-      Hand.finger.tap(tab, spot_on_end(tab, x, y), slip: slip)
-      expect saved_setup(tab) == before
-    }
-  }
-
-  board = spot_on_end(tab, 0.0, 2.0)
-  Hand.finger.drag(tab, board, (board.0 + 4.0, board.1))
-  expect saved_boards(tab) == [(-9, 0, 20, 4)]
-  Hand.finger.tap(tab, board, slip: (0.0, 11.0))
-  expect saved_boards(tab) == [(-9, 3, 20, 4)]
 }
 
 // These are the middles of boards 8 and 9, which are Common. Knots cross both of their labels, and

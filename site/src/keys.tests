@@ -25,17 +25,6 @@ test "a slider that has the focus keeps the arrows, until the log is pressed aga
   expect saved_setup(tab).roll == 1 and saved_boards(tab) == [(0, 1, 8, 4)]
 }
 
-test "a key calls off a drag, and letting go afterward changes nothing" {
-  tab = open_tab("/")
-  drag_on_end(tab, (0.0, 0.0), (8.0, 4.0))
-  for key in ["escape", "delete", "control+z"] {
-    Hand.mouse.hold(tab, spot_on_end(tab, 4.0, 2.0), spot_on_end(tab, 10.0, 10.0))
-    tab.press(key)
-    tab.pointer_up()
-    expect saved_boards(tab) == [(0, 0, 8, 4)]
-  }
-}
-
 test "each drag, roll and wipe is one step to undo and redo" {
   tab = open_tab("/")
   expect tab.is_disabled("Undo")

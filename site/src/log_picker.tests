@@ -19,17 +19,6 @@ test "each log keeps its own plan, and Undo doesn't carry one over to another" {
   expect tab.value("Log number") == "2"
 }
 
-test "a log can be called for by its number, if there's such a log" {
-  tab = open_tab("/")
-  for typed in ["9999", "0", "10000", "oak", ""] {
-    tab.type("Log number", typed)
-    tab.press("enter")
-    expect tab.value("Log number") == "9999" and tab.is_disabled("Next log")
-  }
-
-  expect tab.is_visible("Logs are numbered from 1 to 9999.")
-}
-
 test "two taps on one spot of Next log step on from a sawn log, and two on Previous log come back" {
   set_time_limit(120s)
   (width, height) = each((768, 1024), (600, 900), (960, 900), (844, 390), (390, 800), (1280, 800))

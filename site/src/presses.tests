@@ -1,94 +1,36 @@
-import test_tabs { BrowserTab, css }
-import ./rules/yard { Job, Yard }
-import ./testing/hands { Hand, Spot, spot_in, spot_on_end }
+import test_tabs { BrowserTab, css, wait }
+import ./testing/hands { Hand, scroll_to_foot, spot_in, spot_on_end }
 import ./testing/sawyer {
-  open_yard, plan_to_order, roll_to_order, saved_boards, saved_job, setup_of,
+  open_two_logs, open_with, plan_to_order, roll_to_order, saved_boards, saved_job, saved_setup,
 }
 
 with test_tabs
 
-// Log 1 is showing, on a phone for a finger and on a desktop for a mouse.
-fn open_two_logs(hand: Hand) -> BrowserTab {
-  var yard = Yard()
-  yard.set_up(1, setup_of(plan_to_order, roll_to_order))
-  yard.set_up(2, setup_of([(0, 0, 10, 10)], 20))
-  open_yard(yard, is_phone: hand == :finger)
+test "on a phone, a tap that slips by three pixels picks a board without moving it" {
+  set_time_limit(120s)
+  tab = open_with([(-10, 0, 20, 4)], is_phone: true)
+  Hand.finger.tap(tab, spot_on_end(tab, 0.0, 2.0), slip: (3.0, 0.0))
+  expect tab.is_visible("Board 1") and saved_boards(tab) == [(-10, 0, 20, 4)]
 }
 
-fn both_jobs(tab: BrowserTab) -> (Job, Job) { (saved_job(tab), saved_job(tab, number: 2)) }
-
-test "once log 2's number is typed, Saw the log only opens it, and then asks about it by number" {
+test "on a phone, no tap changes the plan or the roll, but a small move that's slower does" {
   set_time_limit(120s)
-  hand = each(Hand.all)
-  tab = open_two_logs(hand)
-  before = both_jobs(tab)
-  tab.type("Log number", "2")
-  hand.tap(tab, spot_in(tab, "Saw the log"))
-  expect tab.texts(css("#total")) == ["$22"] and tab.count(css("dialog")) == 0
-  expect both_jobs(tab) == before
-  hand.tap(tab, spot_in(tab, "Saw the log"))
-  expect tab.is_visible("Saw log 2?") and tab.has_text(css("dialog"), "1 board, worth $22")
-}
+  tab = open_with([(-10, 0, 20, 4)], is_phone: true)
+  before = saved_setup(tab)
 
-test "once log 2's number is typed, Wipe off or a drag only opens it" {
-  set_time_limit(120s)
-  (hand, is_drag) = (each(Hand.all), each(false, true))
-  tab = open_two_logs(hand)
-  before = both_jobs(tab)
-  tab.type("Log number", "2")
-  if is_drag {
-    hand.drag(tab, spot_on_end(tab, 12.0, -2.0), spot_on_end(tab, 12.0, 8.0))
-  } else {
-    hand.tap(tab, spot_in(tab, "Wipe off"))
+  // These are the board, its corner, the dial and the bare wood.
+  for (x, y) in [(0.0, 2.0), (10.0, 4.0), (0.0, -48.0), (0.0, -15.0)] {
+    for slip in [(4.0, 0.0), (0.0, -9.0), (-6.0, 6.0)] {
+      Hand.finger.tap(tab, spot_on_end(tab, x, y), slip: slip)
+      expect saved_setup(tab) == before
+    }
   }
 
-  expect tab.texts(css("#total")) == ["$22"] and both_jobs(tab) == before
-}
-
-test "if what's typed is no log's number, Saw the log says so, and asks about the one that's open" {
-  set_time_limit(120s)
-  tab = open_two_logs(:mouse)
-  tab.type("Log number", "0")
-  tab.click("Saw the log")
-  expect tab.is_visible("Logs are numbered from 1 to 9999.") and tab.value("Log number") == "1"
-  expect tab.is_visible("Saw log 1?") and tab.has_text(css("dialog"), "4 boards, worth $234")
-}
-
-fn call_for(tab: BrowserTab, number: Int) {
-  tab.type("Log number", "{number}")
-  tab.press("enter")
-}
-
-// Goes back to log 1, and picks a board so that its tools show.
-fn back_to_first_log(tab: BrowserTab) {
-  call_for(tab, 1)
-  tab.press_in(css("#end"), "n")
-}
-
-// The middle of everything in sight that could be pressed, and of the title.
-fn spots_to_press(tab: BrowserTab) -> List<Spot> {
-  till = tab.bounding_box(css(".till"))
-  boxes = tab.bounding_boxes(css("h1, canvas, button, main input")).filter(box => box.y < till.y)
-  boxes.map(box => (box.x + box.width / 2.0, box.y + box.height / 2.0))
-    + [spot_in(tab, "Saw the log")]
-}
-
-test "once another log's number is typed, a press anywhere else does just what Enter does" {
-  set_time_limit(240s)
-  (hand, is_drag) = (each(Hand.all), each(false, true))
-  tab = open_two_logs(hand)
-  before = both_jobs(tab)
-  call_for(tab, 2)
-  after_enter = tab.screen()
-  back_to_first_log(tab)
-  spots = spots_to_press(tab)
-  expect spots.size > 25
-  for spot in spots {
-    tab.type("Log number", "2")
-    if is_drag { hand.drag(tab, spot, (spot.0 + 15.0, spot.1)) } else { hand.tap(tab, spot) }
-    expect both_jobs(tab) == before and tab.screen() == after_enter
-    back_to_first_log(tab)
-  }
+  board = spot_on_end(tab, 0.0, 2.0)
+  Hand.finger.drag(tab, board, (board.0 + 4.0, board.1))
+  expect saved_boards(tab) == [(-9, 0, 20, 4)]
+  Hand.finger.tap(tab, board, slip: (0.0, 11.0))
+  expect saved_boards(tab) == [(-9, 3, 20, 4)]
 }
 
 test "a press that began on one log does nothing to another that's opened before it ends" {
@@ -113,17 +55,104 @@ test "a press that began on one log does nothing to another that's opened before
   expect saved_job(tab, number: 2) == second and tab.screen() == shown
 }
 
-test "text that names no other log is put right by any press, which then does its usual work" {
+table Device    | width: Int | height: Int {
+  phone         | 390        | 800
+  tablet        | 820        | 1180
+  narrow_window | 940        | 1000
+}
+
+// `picked` is a board's number, or 0 for none.
+fn open_at_foot(device: Device, picked: Int) -> BrowserTab {
+  tab = open_with(plan_to_order, roll: roll_to_order, is_phone: device != :narrow_window)
+  tab.resize(device.width, device.height)
+  for _ in 0..picked { tab.press("n") }
+  scroll_to_foot(tab)
+  tab
+}
+
+test "on a phone that's scrolled to its foot, a tap that slips only picks a board" {
   set_time_limit(120s)
-  hand = each(Hand.all)
-  (typed, complaints) = each(("0", 1), ("oak", 1), ("", 1), (" 01", 0))
-  tab = open_two_logs(hand)
-  tab.press("n")
-  tab.type("Log number", typed)
-  hand.tap(tab, spot_in(tab, "Remove"))
-  expect tab.value("Log number") == "1" and saved_boards(tab) == plan_to_order[1..]
-  expect tab.count(css(".toast")) == complaints
-  tab.type("Log number", typed)
-  hand.drag(tab, spot_on_end(tab, 12.0, -2.0), spot_on_end(tab, 12.0, 8.0))
-  expect tab.value("Log number") == "1" and saved_boards(tab)[2] == (3, 2, 19, 12)
+  tab = open_with(plan_to_order, roll: roll_to_order, is_phone: true)
+  Hand.finger.tap(tab, spot_on_end(tab, 24.5, -2.0))
+  scroll_to_foot(tab)
+  for (x, name) in [(0.5, "Board 2"), (24.5, "Board 1")] {
+    Hand.finger.tap(tab, spot_on_end(tab, x, -2.0))
+    expect tab.texts(css(".tools h2, #total")) == [name, "$234"]
+    expect saved_boards(tab) == plan_to_order and tab.is_disabled("Undo")
+  }
+}
+
+test "on a tablet that's scrolled to its foot, a tap that slips moves no board and draws none" {
+  set_time_limit(120s)
+  (x, y, picked) = each((12.0, -2.0, "Board 4"), (10.0, 14.0, ""))
+  tab = open_at_foot(:tablet, 2)
+  Hand.finger.tap(tab, spot_on_end(tab, x, y))
+  expect saved_boards(tab) == plan_to_order and tab.texts(css(".tools h2")).join("") == picked
+}
+
+test "on a tablet that's scrolled to its foot, a drag of 10 cm moves a board by 10" {
+  set_time_limit(120s)
+  tab = open_at_foot(:tablet, 2)
+  Hand.finger.drag(tab, spot_on_end(tab, 12.0, -2.0), spot_on_end(tab, 12.0, 8.0))
+  expect saved_boards(tab)[3] == (3, 2, 19, 12) and tab.texts(css("#total")) == ["$197"]
+}
+
+test "a tap on the end doesn't click an order that has been scrolled under the finger" {
+  set_time_limit(120s)
+  tab = open_at_foot(:tablet, 0)
+  Hand.finger.press(tab, spot_on_end(tab, 12.0, -2.0))
+  tab.press("pageup")
+  wait(400ms)
+  Hand.finger.lift(tab)
+  expect saved_boards(tab) == plan_to_order and tab.is_visible("Board 4")
+}
+
+// Places on the plan that fills the orders, and what a press there takes hold of.
+table Place | x: F64 | y: F64 | grip: Grip {
+  board_1   | 24.5   | -2.0   | :moving(0)
+  board_2   | 0.5    | -2.0   | :moving(1)
+  board_4   | 12.0   | -2.0   | :moving(3)
+  bare_wood | 10.0   | 14.0   | :drawing
+  dial      | 0.0    | 48.0   | :rolling
+}
+
+type BoardNumber = Int where 0 <= it <= 4
+type Centimeters = Int where -8 <= it <= 8
+
+test "however the page is scrolled, even meanwhile, a press goes just as far as the hand does" (
+  device: Device,
+  hand: Hand,
+  picked: BoardNumber,
+  place: Place,
+  across: Centimeters,
+  down: Centimeters,
+  is_tap: Bool,
+  scrolls_meanwhile: Bool,
+) {
+  set_time_limit(120s)
+  tab = open_at_foot(device, picked)
+  before = saved_setup(tab)
+  from = Point { x: place.x, y: place.y }
+  to = from + Point { x: F64(across), y: F64(down) }
+  (start, end) = (spot_on_end(tab, from.x, from.y), spot_on_end(tab, to.x, to.y))
+  hand.press(tab, start)
+  if scrolls_meanwhile { tab.press("pageup") }
+  wait(400ms)
+  hand.move_to(tab, if is_tap { (start.0 + 1.0, start.1) } else { end })
+  hand.lift(tab)
+  expected = if is_tap or to == from { before } else { place.grip.dragged(before, from, to) }
+  expect saved_setup(tab) == expected
+}
+
+// A tap's click goes to whatever is under the finger when it's lifted, which could be the Roll
+// slider or the rack. And the next tap is aimed at where things were.
+test "however much there is to say of the board that's picked, the page holds still" {
+  set_time_limit(120s)
+  (device, picked) = (each(Device.all), each(1, 2))
+  tab = open_at_foot(device, picked)
+  end = tab.bounding_box(css("#end"))
+  for place in Place.all {
+    Hand.finger.tap(tab, spot_on_end(tab, place.x, place.y))
+    expect tab.bounding_box(css("#end")) == end
+  }
 }

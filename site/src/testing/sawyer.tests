@@ -4,7 +4,7 @@ import test_tabs { BrowserTab, open_blank_tab, wait }
 import /site/src/rules/board { Board }
 import /site/src/rules/plan { Plan }
 import /site/src/rules/yard { Degrees, Job, LogNumber, Setup, Yard }
-import ./hands { drag_on_end }
+import ./hands { Hand, drag_on_end }
 
 // Opens a log, with boards of this left, top, width and height already on it.
 pub fn open_with(
@@ -44,6 +44,14 @@ pub fn open_yard(
   tab.store(:local, "log", "{number}")
   tab.visit("/")
   tab
+}
+
+// Log 1 is showing, on a phone for a finger and on a desktop for a mouse.
+pub fn open_two_logs(hand: Hand) -> BrowserTab {
+  var yard = Yard()
+  yard.set_up(1, setup_of(plan_to_order, roll_to_order))
+  yard.set_up(2, setup_of([(0, 0, 10, 10)], 20))
+  open_yard(yard, is_phone: hand == :finger)
 }
 
 // On log 8765, rolled 125°, the first board lies flat and runs from 186 to 400 cm, and the second
