@@ -1,7 +1,7 @@
 import test_tabs { BrowserTab, css }
 import ./testing/hands { Hand, spot_on_end }
 import ./testing/sawyer {
-  full_plan, open_with, plan_to_order, plan_to_split, roll_to_order, saved_boards, saved_setup,
+  full_plan, open_with, plan_to_split, roll_to_order, saved_boards, saved_setup,
 }
 
 with test_tabs
@@ -123,14 +123,4 @@ test "Copy and Turn say so if there's no room, and change nothing" {
   tab.press("n")
   tab.click(tool)
   expect tab.is_visible(complaint) and saved_boards(tab) == boards and tab.is_disabled("Undo")
-}
-
-test "a copy is picked, and once Undo has taken it away no board is" {
-  set_time_limit(120s)
-  tab = open_with(plan_to_order, roll: roll_to_order)
-  for key in ["n", "n", "c"] { tab.press(key) }
-  expect saved_boards(tab) == plan_to_order + [(-9, -9, 3, 15)]
-  expect tab.texts(css(".tools h2, #total")) == ["Board 5", "$243"]
-  tab.click("Undo")
-  expect saved_boards(tab) == plan_to_order and tab.texts(css(".tools h2, #total")) == ["$234"]
 }

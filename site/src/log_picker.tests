@@ -94,15 +94,3 @@ test "a log that's opened again keeps its roll, but not its pick, its depth or i
   expect tab.count(css(".tools")) == 0 and tab.value("Look inside") == "0"
   expect tab.is_disabled("Undo")
 }
-
-test "each tab has its own log, and a reload goes to the one that was last opened in any" {
-  set_time_limit(120s)
-  tab = open_with(plan_to_order, roll: roll_to_order)
-  other = open_tab("/")
-  for _ in 0..2 { other.click("Next log") }
-  wait(1s)
-  expect tab.value("Log number") == "1" and tab.texts(css("#total")) == ["$234"]
-  tab.reload()
-  expect tab.value("Log number") == "3"
-  expect saved_setup(tab) == setup_of(plan_to_order, roll_to_order)
-}

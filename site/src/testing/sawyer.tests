@@ -119,3 +119,11 @@ pub fn saw_it(tab: BrowserTab) {
   tab.click("Skip to the lumber")
   wait(1s)
 }
+
+// A tab that's been frozen in the background doesn't hear what the others save.
+pub fn save_unheard(tab: BrowserTab, setup: Setup, is_sawn: Bool) {
+  var yard = Yard()
+  yard.set_up(1, setup)
+  if is_sawn { yard.saw(1, setup) }
+  tab.store(:local, "yard", json.encode(yard), is_heard: false)
+}
