@@ -28,20 +28,28 @@ test "the bark is painted where the rules have it, to within three millimeters" 
   }
 }
 
-// Counts the times that the wood darkens along a line.
-fn rings_between(grain: Grain, layer: Layer, from: Point, to: Point) -> Int {
+// Counts the times that the wood darkens along a line, by more than `contrast` in green.
+fn rings_between(grain: Grain, layer: Layer, from: Point, to: Point, contrast: F64 = 15.0) -> Int {
   var rings = 0, extreme = 0.0, is_darkening = false
   for step in 0..2000 {
     green = green_at(grain, layer, from + (to - from) * (F64(step) / 2000.0))
     if (green < extreme) == is_darkening {
       extreme = green
-    } else if (green - extreme).abs() > 15.0 {
+    } else if (green - extreme).abs() > contrast {
       is_darkening = not is_darkening
       if is_darkening { rings += 1 }
     }
   }
 
   rings
+}
+
+// Unlike the next test, this counts the first ring too, and asks for stronger ones.
+test "a line from the pith to the bark crosses each of the larch's 34 rings" {
+  tree = Tree(1)
+  grain = Grain(tree)
+  (pith, edge) = (tree.shape.pith(0.0), outline(tree.rolled(0).bark, 0)[0])
+  expect rings_between(grain, grain.layer(0.0), pith, edge, contrast: 20.0) == 34
 }
 
 // The dark pith can swallow a narrow first ring, so the count starts in the second spring.

@@ -2,30 +2,12 @@ import random
 import /site/src/rules/runs { Run }
 import /site/src/rules/yard { Degrees, LogNumber }
 import ./probe { wood_at }
-import ./tree { Tree, outline }
+import ./tree { Tree }
 
 fn Picture.red(self, column: Int, row: Int) -> Int { @bytes[(row * @width + column) * 4] }
 
-test "a line from the pith to the bark crosses each of the larch's 34 rings" {
-  tree = Tree(1)
-  grain = Grain(tree)
-  (pith, edge) = (tree.shape.pith(0.0), outline(tree.rolled(0).bark, 0)[0])
-  layer = grain.layer(0.0)
-  var rings = 0, extreme = 0.0, is_darkening = false
-  for step in 0..2000 {
-    green = grain.color_at(layer, pith + (edge - pith) * (F64(step) / 2000.0))?.g else 0.0
-    if (green < extreme) == is_darkening {
-      extreme = green
-    } else if (green - extreme).abs() > 20.0 {
-      is_darkening = not is_darkening
-      if is_darkening { rings += 1 }
-    }
-  }
-
-  expect rings == 34
-}
-
-// A quarter turn clockwise brings what was on the left of the log to the top.
+// A quarter turn clockwise brings what was on the left of the log to the top. Only this test has a
+// face of the full length, and undoes the roll by hand.
 test "a board's face has the rings that were at that place in the log before it was rolled" {
   tree = Tree(1)
   grain = Grain(tree)
