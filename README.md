@@ -102,8 +102,9 @@ price is rounded down to whole dollars. The species changes the look, and not th
   page says so and shows the open log's number again, and the press does its usual work.
 - A size that's been typed is entered before a press does its work. S does nothing while a size field
   has the focus.
-- Any other press on one of the picked board's tools does its work once, however quick, or says why
-  not. Remove leaves no board picked, so a double click on it takes away just one.
+- Unless it opens a typed log, every press on one of the picked board's tools does its work once,
+  however quick, or says why not. Remove leaves no board picked, so a double click on it takes away
+  just one.
 
 ### Layout and notices
 
@@ -181,8 +182,8 @@ room, so a scroll bar that does was only tried by hand.
 - So are adding the bonuses to the lumber, the ranks below Master sawyer, the counts that an unfilled
   order shows, and hiding the old sawyer's plan until the log is sawn.
 - A sawn log is grown again from its number, so its receipt depends on a number always giving the same
-  log and orders. The bark, knots and orders of all 9999 have to match fingerprints, each at one roll,
-  and so does the grain of five. A save from the first release has to give the same lumber.
+  log and orders. All 9999 have to match fingerprints of their orders, and of their bark and knots at
+  one roll, and so does the grain of five. A save from the first release has to give the same lumber.
 - All 9999 logs are tested to be bent, tapered and knotty, with only their dead branches buried.
   Checked every 10 cm, each is within the saw's reach and has no dent. Each has orders that can be
   filled at once, with one for planks, one for beams and one for Select or better.
